@@ -1,0 +1,72 @@
+// Q formats, which say what number a word stands for.
+import ./fixed { FractionBits, Word }
+
+// Qm.n has m bits before the point, counting the sign, and n after it.
+pub data QFormat { integer_bits: Int, fraction_bits: FractionBits }
+  where 1 <= integer_bits <= 32 - fraction_bits
+
+pub QFormat is Shown, FromText {
+  misfit = "has to be Qm.n, such as Q1.15, where m counts the sign and m + n is at most 32"
+
+  fn text(self) -> Text { "Q{@integer_bits}.{@fraction_bits}" }
+
+  fn read(text: Str) -> QFormat? {
+    (before, after) = (try text.strip_prefix("Q")).cut('.')
+    integer_bits = try before.parse_digits(10)
+    fraction_bits = try FractionBits.of(try (try after).parse_digits(10))
+    if not (1 <= integer_bits <= 32 - fraction_bits) { return none }
+    QFormat { integer_bits: Int(integer_bits), fraction_bits }
+  }
+}
+
+pub fn QFormat.max_word(self) -> Word { (1 << (@integer_bits + @fraction_bits - 1)) - 1 }
+pub fn QFormat.min_word(self) -> Word { -@max_word() - 1 }
+
+// The number that a word stands for, which an F64 holds exactly.
+pub fn QFormat.value(self, word: Word) -> F64 { F64(word) / F64(1 << @fraction_bits) }
+
+// Returns none if the word has more bits than the format.
+pub fn QFormat.fit(self, word: Int) -> Word? {
+  if @min_word() <= word <= @max_word() { word } else { none }
+}
+
+// A tie goes away from zero. Returns none if the value is outside the format's range.
+pub fn QFormat.nearest_word(self, value: F64) -> Word? {
+  @fit(try (value * F64(1 << @fraction_bits)).round().to_int())
+}
+
+// A number as the developer wrote it: its value, as in 0.5, or its word, as in raw:16384.
+pub type Number = real(F64) | raw(Int)
+
+pub Number is Shown, FromText {
+  misfit = "has to be a number, such as 0.5, or a word, such as raw:16384"
+
+  fn text(self) -> Text {
+    match self {
+      :real(value) => "{value}"
+      :raw(word) => "raw:{word}"
+    }
+  }
+
+  fn read(text: Str) -> Number? {
+    if text.strip_prefix("raw:") is some(digits) { return :raw(try digits.to_int()) }
+    value = try text.to_float()
+    if value.is_finite() { :real(value) } else { none }
+  }
+}
+
+pub type Misfit = out_of_range | rounds_to_zero
+
+// A number that would vanish is refused, since the run would quietly leave out what it stands for.
+pub fn QFormat.encode(self, number: Number) -> Word {
+  claim if succeeds { @min_word() <= result <= @max_word() }
+
+  match number {
+    :raw(word) => @fit(word) else fail Misfit.out_of_range
+    :real(value) => {
+      word = @nearest_word(value) else fail Misfit.out_of_range
+      if word == 0 and value != 0.0 { fail Misfit.rounds_to_zero }
+      word
+    }
+  }
+}
