@@ -1,0 +1,69 @@
+import ./controller { Limits }
+import ./examples { all_samples, calm_setup, one, stormy_setup }
+
+test "a calm loop starts at full torque, and settles on its target" {
+  samples = all_samples(calm_setup())
+  expect samples.size == 600
+  expect samples[0].speed == 0.0 and samples[0].saturation == :high
+  expect (samples[10].speed - 0.1).abs() < 1e-9  // A torque of 1 on an inertia of 0.1, for 10 ms
+  expect (samples[599].speed - 0.5).abs() < 0.0001 and samples[599].saturation is none
+}
+
+test "back-calculation cuts the overshoot" {
+  calm = calm_setup()
+  unprotected = Setup { ..calm, tuning: Tuning { ..calm.tuning, back_calculation: 0 } }
+  expect all_samples(calm).all(sample => sample.speed < 0.52)
+  expect all_samples(unprotected).any(sample => sample.speed > 0.54)
+}
+
+test "each target gets an equal share of the run" {
+  samples = all_samples(Setup { ..calm_setup(), targets: [7, 8, 9], steps: 7 })
+  expect samples.map(sample => Int(sample.target)) == [7, 7, 7, 8, 8, 9, 9]
+}
+
+test "the same seed gives the same run, and another seed gives another" (seed: u64) {
+  samples = all_samples(stormy_setup(seed))
+  expect samples == all_samples(stormy_setup(seed))
+  expect samples != all_samples(stormy_setup(seed +% 1))
+}
+
+test "the motor is driven by the command that's reported" (seed: u64) {
+  samples = all_samples(stormy_setup(seed))
+  for step in 1..samples.size {
+    before = samples[step - 1]
+    speed = samples[step].speed
+    if speed == 0.0 { continue }
+    friction = if speed > 0.0 { before.torques.friction } else { -before.torques.friction }
+    torque = F64(before.command) / F64(one) - before.torques.load - friction
+    expect (speed - before.speed - torque * 0.001 / 0.1).abs() < 1e-12
+  }
+}
+
+test "a runaway speed reads as full scale, so the loop still pushes against it" {
+  samples = all_samples(Setup {
+    ..stormy_setup(1),
+    signal_format: QFormat { integer_bits: 2, fraction_bits: 16 },
+    inertia: 0.001,
+  })
+
+  expect samples.any(sample => sample.speed > 2.0) and samples.any(sample => sample.speed < -2.1)
+  for sample in samples {
+    if sample.speed.abs() < 1.99 { expect not sample.is_speed_clipped }
+    if sample.speed.abs() > 2.01 {
+      expect sample.is_speed_clipped and (sample.command < 0) == (sample.speed > 0.0)
+    }
+  }
+}
+
+test "the speed stays finite in the harshest setup" {
+  widest = Limits { low: -(1 << 31), high: (1 << 31) - 1 }
+  samples = all_samples(Setup {
+    ..calm_setup(),
+    tuning: Tuning { ..calm_setup().tuning, proportional: widest.high, output: widest },
+    inertia: 1e-12,
+    rate: 1e-12,
+    disturbance: Disturbance { load: 1e12, friction: 1e12, slowness: 1.0, seed: 1 },
+  })
+
+  expect samples.all(sample => sample.speed.is_finite())
+}
