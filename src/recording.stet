@@ -1,0 +1,101 @@
+// Keeps what a run did, in memory that doesn't grow with its length.
+import ./simulation { Sample, Setup, Simulation }
+
+// The least and the most that a signal reached.
+pub data Extent { low: F64, high: F64 }
+
+pub fn Extent.at(value: F64) -> Extent { Extent { low: value, high: value } }
+
+pub fn Extent.joined(self, other: Extent) -> Extent {
+  Extent { low: min(@low, other.low), high: max(@high, other.high) }
+}
+
+// One or more steps in a row. It keeps their extremes, so that no spike is lost in a long run.
+pub data Column {
+  target: Extent,
+  speed: Extent,
+  command: Extent,
+  integrator: Extent,
+  load: Extent,
+  friction: Extent,
+  is_saturated_high: Bool,
+  is_saturated_low: Bool,
+}
+
+fn Column.of(sample: Sample, setup: Setup) -> Column {
+  format = setup.signal_format
+  Column {
+    target: Extent.at(format.value(sample.target)),
+    speed: Extent.at(sample.speed),
+    command: Extent.at(format.value(sample.command)),
+    integrator: Extent.at(format.value(sample.integrator)),
+    load: Extent.at(sample.torques.load),
+    friction: Extent.at(sample.torques.friction),
+    is_saturated_high: sample.saturation == :high,
+    is_saturated_low: sample.saturation == :low,
+  }
+}
+
+fn Column.joined(self, other: Column) -> Column {
+  Column {
+    target: @target.joined(other.target),
+    speed: @speed.joined(other.speed),
+    command: @command.joined(other.command),
+    integrator: @integrator.joined(other.integrator),
+    load: @load.joined(other.load),
+    friction: @friction.joined(other.friction),
+    is_saturated_high: @is_saturated_high or other.is_saturated_high,
+    is_saturated_low: @is_saturated_low or other.is_saturated_low,
+  }
+}
+
+pub data Totals {
+  saturated_high: Size = 0,
+  saturated_low: Size = 0,
+  at_clamp: Size = 0,
+  speed_clipped: Size = 0,
+  squared_error: F64 = 0.0,
+}
+
+fn Totals.add(edit self, sample: Sample, setup: Setup) {
+  if sample.saturation == :high { @saturated_high += 1 }
+  if sample.saturation == :low { @saturated_low += 1 }
+  clamp = setup.tuning.clamp
+  if sample.integrator == clamp.low or sample.integrator == clamp.high { @at_clamp += 1 }
+  if sample.is_speed_clipped { @speed_clipped += 1 }
+  error = setup.signal_format.value(sample.target) - sample.speed
+  @squared_error += error * error
+}
+
+pub type Recording {
+  pub readonly setup: Setup,
+  pub readonly steps_per_column: Int,  // The last column may have fewer.
+  pub readonly columns: List<Column> = [],
+  pub readonly totals: Totals = Totals {},
+}
+
+// Runs the whole test.
+pub fn record(setup: Setup, max_columns: Int) -> Recording {
+  require max_columns >= 1
+
+  var recording = Recording { setup, steps_per_column: Int(setup.steps).ceil_div(max_columns) }
+  var simulation = Simulation(setup), step = 0
+  while simulation.step() is some(sample) {
+    add_step(edit recording.columns, step / recording.steps_per_column, Column.of(sample, setup))
+    recording.totals.add(sample, setup)
+    step += 1
+  }
+
+  recording
+}
+
+fn add_step(edit columns: List<Column>, at: Int, step: Column) {
+  if at == columns.size { columns.push(step) } else { columns[at] = columns[at].joined(step) }
+}
+
+// The extremes of one signal over the whole run.
+pub fn Recording.extent(self, signal: fn(Column) -> Extent) -> Extent {
+  var extent = signal(@columns[0])
+  for column in @columns { extent = extent.joined(signal(column)) }
+  extent
+}

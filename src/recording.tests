@@ -1,0 +1,48 @@
+import ./examples { all_samples, one, stormy_setup }
+
+type ColumnLimit = Int where 1 <= it <= 700
+
+fn model_extent(values: [F64]) -> Extent {
+  sorted = values.sorted_by(value => value)
+  Extent { low: sorted[0], high: sorted[sorted.size - 1] }
+}
+
+fn model_column(samples: [Sample]) -> Column {
+  Column {
+    target: model_extent(samples.map(sample => F64(sample.target) / F64(one))),
+    speed: model_extent(samples.map(sample => sample.speed)),
+    command: model_extent(samples.map(sample => F64(sample.command) / F64(one))),
+    integrator: model_extent(samples.map(sample => F64(sample.integrator) / F64(one))),
+    load: model_extent(samples.map(sample => sample.torques.load)),
+    friction: model_extent(samples.map(sample => sample.torques.friction)),
+    is_saturated_high: samples.any(sample => sample.saturation == :high),
+    is_saturated_low: samples.any(sample => sample.saturation == :low),
+  }
+}
+
+test "each column has the extremes and the saturation of its steps" (
+  seed: u64,
+  limit: ColumnLimit,
+) {
+  setup = Setup { ..stormy_setup(seed), targets: [one / 2, -one / 4] }
+  samples = all_samples(setup)
+  recording = record(setup, limit)
+  expect recording.columns.size <= limit
+  if limit >= samples.size { expect recording.steps_per_column == 1 }
+
+  var expected = List<Column>()
+  for chunk in samples.chunks(recording.steps_per_column) { expected.push(model_column(chunk)) }
+  expect recording.columns == expected
+  expect recording.extent(column => column.speed) == model_column(samples).speed
+}
+
+test "the totals count every step, however few columns there are" (seed: u64) {
+  setup = stormy_setup(seed)
+  samples = all_samples(setup)
+  expect record(setup, 3).totals == Totals {
+    saturated_high: samples.count(sample => sample.saturation == :high),
+    saturated_low: samples.count(sample => sample.saturation == :low),
+    at_clamp: samples.count(sample => Int(sample.integrator).abs() == one / 2),
+    squared_error: samples.sum(sample => (0.5 - sample.speed) * (0.5 - sample.speed)),
+  }
+}
