@@ -1,0 +1,135 @@
+// The command line, and how it becomes a setup in fixed point.
+import cli
+import ./controller { Gain, Limits, Tuning }
+import ./fixed { Word }
+import ./motor { Disturbance, Positive, Strength }
+import ./q_format { Number, QFormat }
+import ./simulation { Setup, Steps }
+
+const q16_16 = QFormat { integer_bits: 16, fraction_bits: 16 }
+
+// Runs a fixed-point PI speed loop against a wandering load and friction.
+// A NUMBER is a value, such as 0.5, or a word in its Q format, such as raw:16384.
+// A RANGE is LOW..HIGH, or one NUMBER for that much on each side of zero.
+pub data Options {
+  kp: Number = :real(6.0),  // proportional gain
+  ki: Number = :real(0.06),  // integral gain, for each step
+  kb: Number = :real(0.02),  // back-calculation gain, for each step
+  gain_format: QFormat = q16_16,  // format of the three gains
+  signal_format: QFormat = q16_16,  // format of the speeds, the command and the integrator
+  clamp: Range = :around_zero(:real(0.8)),  // the integrator's clamp
+  output: Range = :around_zero(:real(0.95)),  // the command's range
+  // speeds to hold in turn
+  target: Targets = Targets { speeds: [:real(0.8), :real(0.3), :real(-0.6), :real(0.4)] },
+  inertia: Positive = 0.15,    // seconds that a torque of 1 takes to add 1 to the speed
+  load: Strength = 1.1,        // the most load torque, in either direction
+  friction: Strength = 0.25,   // the most friction torque
+  slowness: Duration = 800ms,  // about how long the load and the friction take from peak to peak
+  seed: u64 = 1,               // chooses the load and the friction
+  rate: Positive = 1000.0,     // steps a second
+  steps: Steps = 4000,         // length of the run
+}
+
+pub Options is cli.Cli {
+  kp as "--kp NUMBER",
+  ki as "--ki NUMBER",
+  kb as "--kb NUMBER",
+  gain_format as "--gain-format Qm.n",
+  signal_format as "--signal-format Qm.n",
+  clamp as "--clamp RANGE",
+  output as "--output-range RANGE",
+  target as "--target NUMBERS",
+  rate as "--rate HZ"
+}
+
+pub type Range = around_zero(Number) | between(Number, Number)
+
+pub Range is Shown, FromText {
+  misfit = "has to be a number, such as 0.8, or two, such as -0.2..0.8"
+
+  fn text(self) -> Text {
+    match self {
+      :around_zero(most) => "{most}"
+      :between(low, high) => "{low}..{high}"
+    }
+  }
+
+  fn read(text: Str) -> Range? {
+    match text.cut_text("..") {
+      (most, none) => :around_zero(try Number.read(most))
+      (low, some(high)) => :between(try Number.read(low), try Number.read(high))
+    }
+  }
+}
+
+pub data Targets { speeds: List<Number> } where speeds.size > 0
+
+pub Targets is Shown, FromText {
+  misfit = "has to be numbers with commas between them, such as 0.5,-0.25"
+
+  fn text(self) -> Text { @speeds.map(speed => "{speed}").join(",") }
+
+  fn read(text: Str) -> Targets? {
+    var speeds = List<Number>()
+    for part in text.split(',') { speeds.push(try Number.read(part)) }
+    Targets { speeds }
+  }
+}
+
+pub data BadOption { name: Text, problem: Text }
+
+pub fn Options.setup(self) -> Setup {
+  tuning = Tuning {
+    proportional: gain("--kp", @kp, @gain_format),
+    integral: gain("--ki", @ki, @gain_format),
+    back_calculation: gain("--kb", @kb, @gain_format),
+    gain_bits: @gain_format.fraction_bits,
+    clamp: limits("--clamp", @clamp, @signal_format),
+    output: limits("--output-range", @output, @signal_format),
+  }
+
+  slowness = @slowness.float_seconds() * @rate
+  if slowness < 1.0 {
+    fail BadOption { name: "--slowness", problem: "{@slowness} is shorter than one step" }
+  }
+
+  Setup {
+    tuning,
+    signal_format: @signal_format,
+    targets: @target.speeds.map(speed => word("--target", speed, @signal_format)),
+    inertia: @inertia,
+    disturbance: Disturbance { load: @load, friction: @friction, slowness, seed: @seed },
+    rate: @rate,
+    steps: @steps,
+  }
+}
+
+fn word(name: Str, number: Number, format: QFormat) -> Word {
+  format.encode(number) catch misfit {
+    low = format.value(format.min_word())
+    high = format.value(format.max_word())
+    problem = match misfit {
+      :out_of_range => "{number} doesn't fit in {format}, which holds {low} to {high}"
+      :rounds_to_zero => "{number} rounds to 0 in {format}, whose step is {format.value(1)}"
+    }
+
+    fail BadOption { name, problem }
+  }
+}
+
+fn gain(name: Str, number: Number, format: QFormat) -> Gain {
+  Gain.of(word(name, number, format)) else fail BadOption { name, problem: "{number} is negative" }
+}
+
+fn limits(name: Str, range: Range, format: QFormat) -> Limits {
+  (low, high): (Int, Int) = match range {
+    :around_zero(most) => (-word(name, most, format), word(name, most, format))
+    :between(least, most) => (word(name, least, format), word(name, most, format))
+  }
+
+  if low > high {
+    fail BadOption { name, problem: "{range} has its low end above its high end" }
+  }
+
+  Limits { low, high }
+}

@@ -1,0 +1,48 @@
+fn setup_for(arguments: Str) -> Setup {
+  cli.parse<Options>("torture", arguments.words().list()).setup()
+}
+
+test "each option reaches its own place in the setup, in its own format" {
+  setup = setup_for(
+    "--gain-format Q4.12 --kp 2.5 --ki raw:7 --kb 0.25 --signal-format Q12.4 --clamp 10 "
+      + "--output-range -3..raw:800 --target 100,-0.5 --inertia 2e-5 --load 3 --friction 4 "
+      + "--slowness 250ms --seed 9 --rate 16000 --steps 77"
+  )
+  expect setup == Setup {
+    tuning: Tuning {
+      proportional: 10240,
+      integral: 7,
+      back_calculation: 1024,
+      gain_bits: 12,
+      clamp: Limits { low: -160, high: 160 },
+      output: Limits { low: -48, high: 800 },
+    },
+    signal_format: QFormat { integer_bits: 12, fraction_bits: 4 },
+    targets: [1600, -8],
+    inertia: 2e-5,
+    disturbance: Disturbance { load: 3.0, friction: 4.0, slowness: 4000.0, seed: 9 },
+    rate: 16000.0,
+    steps: 77,
+  }
+}
+
+fn refusal(arguments: Str) -> Text {
+  _ = setup_for(arguments) catch BadOption(bad) { return "{bad.name} {bad.problem}" }
+  "accepted"
+}
+
+test refusal {
+  "--gain-format Q2.2"                => "--kp 6 doesn't fit in Q2.2, which holds -2 to 1.75"
+  "--gain-format Q8.2"                => "--ki 0.06 rounds to 0 in Q8.2, whose step is 0.25"
+  "--kb -1"                           => "--kb -1 is negative"
+  "--clamp 1..0"                      => "--clamp 1..0 has its low end above its high end"
+  "--output-range -32768"             => "--output-range -32768 has its low end above its high end"
+  "--signal-format Q4.4 --target 1,8" => "--target 8 doesn't fit in Q4.4, which holds -8 to 7.9375"
+  "--slowness 999us"                  => "--slowness 0.999ms is shorter than one step"
+  "--slowness 1ms"                    => "accepted"
+  "--kp 0 --ki 0 --kb 0 --clamp 0 --output-range 1..1" => "accepted"
+  "--signal-format Q1.15"             => "accepted"
+}
+
+expect Range.read(each("", "1..", "..1", "1..2..3", "a")) is none
+expect Targets.read(each("", "1,", ",1", "1 2")) is none
