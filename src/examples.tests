@@ -17,6 +17,7 @@ pub fn calm_setup() -> Setup {
       clamp: Limits { low: -one / 2, high: one / 2 },
       output: Limits { low: -one, high: one },
     },
+    gain_format: QFormat { integer_bits: 16, fraction_bits: 16 },
     signal_format: QFormat { integer_bits: 16, fraction_bits: 16 },
     targets: [one / 2],
     inertia: 0.1,

@@ -95,6 +95,7 @@ pub fn Options.setup(self) -> Setup {
 
   Setup {
     tuning,
+    gain_format: @gain_format,
     signal_format: @signal_format,
     targets: @target.speeds.map(speed => word("--target", speed, @signal_format)),
     inertia: @inertia,

@@ -17,6 +17,7 @@ test "each option reaches its own place in the setup, in its own format" {
       clamp: Limits { low: -160, high: 160 },
       output: Limits { low: -48, high: 800 },
     },
+    gain_format: QFormat { integer_bits: 4, fraction_bits: 12 },
     signal_format: QFormat { integer_bits: 12, fraction_bits: 4 },
     targets: [1600, -8],
     inertia: 2e-5,

@@ -9,13 +9,14 @@ pub type Steps = Int where 1 <= it <= 1_000_000_000_000
 
 pub data Setup {
   tuning: Tuning,
+  gain_format: QFormat,
   signal_format: QFormat,
   targets: List<Word>,  // Each is held for an equal share of the run.
   inertia: Positive,
   disturbance: Disturbance,
   rate: Positive,  // in steps a second
   steps: Steps,
-} where targets.size > 0
+} where targets.size > 0, gain_format.fraction_bits == tuning.gain_bits
 
 pub fn Setup.seconds(self) -> F64 { F64(@steps) / @rate }
 

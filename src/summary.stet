@@ -1,0 +1,70 @@
+// A run in words: what was asked for, and what came of it.
+import ./controller { Gain, Limits }
+import ./q_format { QFormat }
+import ./recording { Recording }
+import ./simulation { Setup }
+
+// Five significant digits, or all of a whole part that has more, up to the size of a word.
+pub fn brief(value: F64) -> Text {
+  if value == 0.0 { return "0" }
+  if 1e4 <= value.abs() < 1e10 { return "{value.round()}" }
+  exponent = (value.abs().log10().floor().to_int() else panic("every signal is finite")) - 4
+
+  // The scaling is in two parts, since one power of ten would overflow for the smallest values.
+  scaled = value * F64.from_decimal(1, -exponent / 2) * F64.from_decimal(1, exponent / 2 - exponent)
+  "{F64.from_decimal(scaled.round().to_int() else panic("it has five digits"), exponent)}"
+}
+
+// The values are the ones that the loop used, after rounding to their formats.
+pub fn settings(setup: Setup) -> List<Text> {
+  tuning = setup.tuning
+  gains = [
+    "kp {gain_text(tuning.proportional, setup.gain_format)}",
+    "ki {gain_text(tuning.integral, setup.gain_format)}",
+    "kb {gain_text(tuning.back_calculation, setup.gain_format)}",
+  ]
+  clamp = limits_text(tuning.clamp, setup.signal_format)
+  output = limits_text(tuning.output, setup.signal_format)
+  disturbance = setup.disturbance
+  slowness = brief(disturbance.slowness / setup.rate)
+  [
+    "Gains in {setup.gain_format}: {gains.join(", ")}",
+    "Signals in {setup.signal_format}: clamp {clamp}, output {output}",
+    "Motor: inertia {setup.inertia}, load up to {disturbance.load}, "
+      + "friction up to {disturbance.friction}, slowness {slowness} s, seed {disturbance.seed}",
+  ]
+}
+
+fn gain_text(gain: Gain, format: QFormat) -> Text { "{brief(format.value(gain))} (raw {gain})" }
+
+fn limits_text(limits: Limits, format: QFormat) -> Text {
+  "{brief(format.value(limits.low))} to {brief(format.value(limits.high))}"
+}
+
+pub fn findings(recording: Recording) -> List<Text> {
+  setup = recording.setup
+  totals = recording.totals
+  saturated = totals.saturated_high + totals.saturated_low
+  integrator = recording.extent(column => column.integrator)
+  rms_error = (totals.squared_error / F64(setup.steps)).sqrt()
+
+  var lines: List<Text> = [
+    "Saturated on {saturated.with_commas()} of {steps_text(setup.steps)} at {setup.rate} Hz: "
+      + "{totals.saturated_high.with_commas()} high, {totals.saturated_low.with_commas()} low",
+    "Integrator: {brief(integrator.low)} to {brief(integrator.high)}, "
+      + "at its clamp on {steps_text(totals.at_clamp)}",
+    "Speed error: {brief(rms_error)} RMS",
+  ]
+  if totals.speed_clipped > 0 {
+    lines.push(
+      "The speed was beyond {setup.signal_format} on {steps_text(totals.speed_clipped)}, "
+        + "and read as full scale"
+    )
+  }
+
+  lines
+}
+
+pub fn steps_text(steps: Int) -> Text {
+  "{steps.with_commas()} {if steps == 1 { "step" } else { "steps" }}"
+}
