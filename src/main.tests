@@ -1,5 +1,5 @@
 // These tests run the real main on a simulated machine.
-import server/scenarios { CommandResult, run_command }
+import server/scenarios { CommandResult, read_file, run_command }
 
 fn with_tool(scene: fn()) { scenarios.run(main, autostart: false, scene) }
 
@@ -50,5 +50,23 @@ test "a bad option is named, and ends the run with 2" with scenarios {
       result = run_command("{name} {value}")
       expect result.exit_code == 2 and result.stdout == "" and result.stderr.contains(name)
     }
+  })
+}
+
+test "the picture is printed or saved, and depends only on the options and the seed"
+    with scenarios {
+  with_tool(() => {
+    printed = run_command("--steps 200 --seed 7").stdout
+    expect printed.starts_with("<svg ") and printed.ends_with("</svg>\n")
+    expect run_command("--steps 200 --seed 7 -o run.svg").stdout == ""
+    expect read_file("run.svg") == printed
+    expect run_command("--steps 200 --seed 8").stdout.replace("seed 8", "seed 7") != printed
+  })
+}
+
+test "a picture that can't be saved ends the run with 1" with scenarios {
+  with_tool(() => {
+    result = run_command("--steps 5 -o missing/run.svg")
+    expect result.exit_code == 1 and result.stderr.contains("no such file or folder")
   })
 }

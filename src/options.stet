@@ -8,9 +8,6 @@ import ./simulation { Setup, Steps }
 
 const q16_16 = QFormat { integer_bits: 16, fraction_bits: 16 }
 
-// Runs a fixed-point PI speed loop against a wandering load and friction.
-// A NUMBER is a value, such as 0.5, or a word in its Q format, such as raw:16384.
-// A RANGE is LOW..HIGH, or one NUMBER for that much on each side of zero.
 pub data Options {
   kp: Number = :real(6.0),  // proportional gain
   ki: Number = :real(0.06),  // integral gain, for each step

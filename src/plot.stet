@@ -1,0 +1,189 @@
+// Draws a recording as an SVG picture: four panels that share one time axis.
+import markup
+import ./axis { Axis }
+import ./controller { Limits }
+import ./recording { Column, Extent, Recording }
+import ./summary
+
+// The layout, in pixels.
+const page_width = 1120
+const left = 80
+const right = 1080
+const line_height = 18
+const heading_height = 34
+
+table Panel  | title: Str   | height: Int {
+  speed      | "Speed"      | 220
+  command    | "Command"    | 140
+  integrator | "Integrator" | 140
+  load       | "Load"       | 140
+}
+
+table Signal | panel: Panel | label: Str          | color: Str {
+  target     | :speed       | "target"            | "#8a94a3"
+  speed      | :speed       | "actual"            | "#14509e"
+  command    | :command     | "sent to the motor" | "#1f2937"
+  integrator | :integrator  | "after the step"    | "#0b7a55"
+  load       | :load        | "load torque"       | "#7b3fb0"
+  friction   | :load        | "friction"          | "#b7791f"
+}
+
+fn Signal.extent(self, column: Column) -> Extent {
+  match self {
+    :target => column.target
+    :speed => column.speed
+    :command => column.command
+    :integrator => column.integrator
+    :load => column.load
+    :friction => column.friction
+  }
+}
+
+fn Panel.signals(self) -> List<Signal> { Signal.all.filter(signal => signal.panel == self) }
+
+// The limits that a panel's signal is held to, and their name.
+fn Panel.limits(self, recording: Recording) -> (Limits, Text)? {
+  match self {
+    :command => (recording.setup.tuning.output, "output range")
+    :integrator => (recording.setup.tuning.clamp, "clamp")
+    :speed | :load => none
+  }
+}
+
+pub fn svg(recording: Recording) -> Text {
+  var parts = List<Html>(), y = 34
+  parts.push(
+    "<text x='{left}' y='{y}' font-size='20' font-weight='bold'>Noisy load torture test</text>\n"
+  )
+  y += 6
+  add_lines(edit parts, edit y, summary.findings(recording))
+
+  for panel in Panel.all {
+    y += heading_height
+    parts.push(draw_panel(recording, panel, top: y))
+    y += panel.height
+  }
+
+  y += line_height
+  for tick in time_axis(recording).ticks(10) {
+    parts.push(
+      "<text x='{pixel(tick.position)}' y='{y}' text-anchor='middle'>{tick.label} s</text>\n"
+    )
+  }
+
+  y += line_height
+  add_lines(edit parts, edit y, summary.settings(recording.setup))
+  y += line_height
+
+  page: Html = """
+    <svg xmlns='http://www.w3.org/2000/svg' width='{page_width}' height='{y}' viewBox='0 0 {page_width} {y}' font-family='sans-serif' font-size='12' fill='#374151'>
+    <title>Noisy load torture test</title>
+    <rect width='{page_width}' height='{y}' fill='white'/>
+    {parts}</svg>
+
+    """
+  page.xml()
+}
+
+fn add_lines(edit parts: List<Html>, edit y: Int, lines: [Text]) {
+  for line in lines {
+    y += line_height
+    parts.push("<text x='{left}' y='{y}' font-size='13'>{line}</text>\n")
+  }
+}
+
+fn time_axis(recording: Recording) -> Axis {
+  Axis { low: 0.0, high: recording.setup.seconds(), start: F64(left), end: F64(right) }
+}
+
+// Where a column begins, which is also where the one before it ends.
+fn column_edge(recording: Recording, column: Int) -> F64 {
+  step = min(column * recording.steps_per_column, recording.setup.steps)
+  pixel(time_axis(recording).position(F64(step) / recording.setup.rate))
+}
+
+fn pixel(position: F64) -> F64 { position.round_to(2) }
+
+fn draw_panel(recording: Recording, panel: Panel, top: Int) -> Html {
+  var extent = Extent.at(0.0)
+  for signal in panel.signals() {
+    extent = extent.joined(recording.extent(column => signal.extent(column)))
+  }
+
+  limits = limits_in_view(recording, panel, extent)
+  for limit in limits { extent = extent.joined(Extent.at(limit)) }
+  bottom = top + panel.height
+  axis = Axis.covering(extent.low, extent.high, start: F64(bottom), end: F64(top))
+
+  var parts = grid(time_axis(recording), axis), legend = List<Html>()
+  for signal in panel.signals() {
+    legend.push("<tspan dx='16' fill='{signal.color}'>━ {signal.label}</tspan>")
+    parts.push("""
+      <path class='{signal.name}' fill='none' stroke='{signal.color}' stroke-width='1.4' stroke-linejoin='round' d='{trace(recording, signal, axis)}'/>
+
+      """)
+  }
+
+  for limit in limits {
+    y = pixel(axis.position(limit))
+    parts.push(
+      "<path class='limit' stroke='#6b7280' stroke-dasharray='5 4' d='M{left} {y}H{right}'/>\n"
+    )
+  }
+
+  if not limits.is_empty() and panel.limits(recording) is some((_, name)) {
+    legend.push("<tspan dx='16' fill='#6b7280'>- - {name}</tspan>")
+  }
+
+  """
+    <g>
+    <text x='{left}' y='{top - 8}'><tspan font-size='14' font-weight='bold'>{panel.title}</tspan>{legend}</text>
+    <rect x='{left}' y='{top}' width='{right - left}' height='{panel.height}' fill='none' stroke='#b6bdc8'/>
+    {parts}</g>
+
+    """
+}
+
+// A limit that the signal stays far from is left out, since showing it would flatten the trace.
+fn limits_in_view(recording: Recording, panel: Panel, extent: Extent) -> List<F64> {
+  (limits, _) = panel.limits(recording) else return []
+  format = recording.setup.signal_format
+  reach = 4.0 * max(extent.high, -extent.low)
+  [format.value(limits.low), format.value(limits.high)].filter(limit => limit.abs() <= reach)
+}
+
+fn grid(time: Axis, values: Axis) -> List<Html> {
+  var parts = List<Html>()
+  for tick in time.ticks(10) {
+    parts.push("<path stroke='#e5e7eb' d='M{pixel(tick.position)} {values.end}V{values.start}'/>\n")
+  }
+
+  for tick in values.ticks(7) {
+    y = pixel(tick.position)
+    parts.push("<path stroke='#e5e7eb' d='M{left} {y}H{right}'/>\n")
+    parts.push("<text x='{left - 8}' y='{y}' dy='4' text-anchor='end'>{tick.label}</text>\n")
+  }
+
+  parts
+}
+
+// A staircase, since each value holds for a whole step. It visits both extremes of each column.
+fn trace(recording: Recording, signal: Signal, axis: Axis) -> Text {
+  var y = pixel(axis.position(signal.extent(recording.columns[0]).low))
+  var path = "M{left} {y}"
+  for index, column in recording.columns {
+    extent = signal.extent(column)
+    low = pixel(axis.position(extent.low))
+    high = pixel(axis.position(extent.high))
+    if low == y and high == y { continue }
+
+    path.add("H{column_edge(recording, index)}")
+    nearer_first = if (low - y).abs() <= (high - y).abs() { [low, high] } else { [high, low] }
+    for next in nearer_first {
+      if next != y { path.add("V{next}") }
+      y = next
+    }
+  }
+
+  path + "H{right}"
+}

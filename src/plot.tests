@@ -1,0 +1,92 @@
+// These tests read the picture as a person would, by its labels, and compare it with the run.
+import ./examples { all_samples, one, stormy_setup }
+import ./recording { record }
+import ./simulation { Sample, Setup }
+
+fn between(text: Str, before: Str, after: Str) -> Text {
+  rest = text.cut_text(before).1 else panic("there's no {before}")
+  rest.cut_text(after).0
+}
+
+fn number(text: Str) -> F64 { text.to_float() else panic("{text} isn't a number") }
+
+data Point { x: F64, y: F64 }
+
+// The corners of each shape in the path of this class, whose commands are M, H, V and Z.
+fn shapes(picture: Str, class: Str) -> List<List<Point>> {
+  path = between(between(picture, "class='{class}'", "/>"), " d='", "'")
+  var found = List<List<Point>>(), at = Point { x: 0.0, y: 0.0 }
+  spaced = path.replace("Z", "").replace("M", ";M").replace("H", ";H").replace("V", ";V")
+  for command in spaced.split(';') {
+    if command.strip_prefix("M") is some(pair) {
+      (x, y) = pair.cut(' ')
+      at = Point { x: number(x), y: number(y else "") }
+      found.push([])
+    }
+
+    if command.strip_prefix("H") is some(x) { at.x = number(x) }
+    if command.strip_prefix("V") is some(y) { at.y = number(y) }
+    if not command.is_empty() { found[found.size - 1].push(at) }
+  }
+
+  found
+}
+
+// The trace of this class, with each y turned into a value by its panel's labels.
+fn read_trace(picture: Str, class: Str) -> List<Point> {
+  panel = picture.split_text("<g>").first_where(part => part.contains("class='{class}'"))
+    else panic("no panel has {class}")
+  labels = panel.lines().filter(line => line.contains("text-anchor='end'"))
+  ys = labels.map(line => number(between(line, " y='", "'")))
+  values = labels.map(line => number(between(line, "'>", "<")))
+  last = labels.size - 1
+  slope = (values[last] - values[0]) / (ys[last] - ys[0])
+  shapes(panel, class)[0]
+    .map(point => Point { x: point.x, y: values[0] + (point.y - ys[0]) * slope })
+}
+
+fn middle_of(step: Int, setup: Setup) -> F64 {
+  80.0 + 1000.0 * (F64(step) + 0.5) / F64(setup.steps)
+}
+
+fn signal_values(sample: Sample) -> List<(Text, F64)> {
+  [
+    ("target", F64(sample.target) / F64(one)),
+    ("speed", sample.speed),
+    ("command", F64(sample.command) / F64(one)),
+    ("integrator", F64(sample.integrator) / F64(one)),
+    ("load", sample.torques.load),
+    ("friction", sample.torques.friction),
+  ]
+}
+
+test "every trace shows its signal's value at every step" {
+  setup = Setup { ..stormy_setup(2), targets: [one, -one / 2], steps: each(1, 7, 300) }
+  signal = each(0..6)
+  samples = all_samples(setup).map(sample => signal_values(sample)[signal])
+  points = read_trace(svg(record(setup, 300)), samples[0].0)
+  for step, (_, value) in samples {
+    drawn = points.last_where(point => point.x < middle_of(step, setup)) else panic("it's blank")
+    expect (drawn.y - value).abs() < 0.002
+  }
+}
+
+test "when steps share a column, the trace still reaches their extremes" {
+  setup = stormy_setup(2)
+  points = read_trace(svg(record(setup, 7)), "load")
+  for step, sample in all_samples(setup) {
+    start = 80.0 + 1000.0 * F64(step / 86 * 86) / 600.0
+    drawn = points.filter(point => (point.x - start).abs() < 0.01)
+    expect drawn.any(point => point.y < sample.torques.load + 0.002)
+    expect drawn.any(point => point.y > sample.torques.load - 0.002)
+  }
+}
+
+test "limits are drawn, unless they're too far from the signal" {
+  setup = stormy_setup(2)
+  expect svg(record(setup, 10)).count("class='limit'") == 4
+
+  var loose = copy setup
+  loose.tuning.clamp = Limits { low: -1000 * one, high: 1000 * one }
+  expect svg(record(loose, 10)).count("class='limit'") == 2
+}
