@@ -10,7 +10,7 @@ const q16_16 = QFormat { integer_bits: 16, fraction_bits: 16 }
 
 pub data Options {
   kp: Number = :real(6.0),  // proportional gain
-  ki: Number = :real(0.06),  // integral gain, for each step
+  ki: Number = :real(0.1),  // integral gain, for each step
   kb: Number = :real(0.02),  // back-calculation gain, for each step
   gain_format: QFormat = q16_16,  // format of the three gains
   signal_format: QFormat = q16_16,  // format of the speeds, the command and the integrator
@@ -19,7 +19,7 @@ pub data Options {
   // speeds to hold in turn
   target: Targets = Targets { speeds: [:real(0.8), :real(0.3), :real(-0.6), :real(0.4)] },
   inertia: Positive = 0.15,    // seconds that a torque of 1 takes to add 1 to the speed
-  load: Strength = 1.1,        // the most load torque, in either direction
+  load: Strength = 1.3,        // the most load torque, in either direction
   friction: Strength = 0.25,   // the most friction torque
   slowness: Duration = 800ms,  // about how long the load and the friction take from peak to peak
   seed: u64 = 1,               // chooses the load and the friction

@@ -34,7 +34,7 @@ fn refusal(arguments: Str) -> Text {
 
 test refusal {
   "--gain-format Q2.2"                => "--kp 6 doesn't fit in Q2.2, which holds -2 to 1.75"
-  "--gain-format Q8.2"                => "--ki 0.06 rounds to 0 in Q8.2, whose step is 0.25"
+  "--gain-format Q8.2"                => "--ki 0.1 rounds to 0 in Q8.2, whose step is 0.25"
   "--kb -1"                           => "--kb -1 is negative"
   "--clamp 1..0"                      => "--clamp 1..0 has its low end above its high end"
   "--output-range -32768"             => "--output-range -32768 has its low end above its high end"

@@ -1,7 +1,8 @@
-// Draws a recording as an SVG picture: four panels that share one time axis.
+// Draws a recording as an SVG picture: a strip of saturation marks and four panels, on one time
+// axis.
 import markup
 import ./axis { Axis }
-import ./controller { Limits }
+import ./controller { Limits, Saturation }
 import ./recording { Column, Extent, Recording }
 import ./summary
 
@@ -11,6 +12,7 @@ const left = 80
 const right = 1080
 const line_height = 18
 const heading_height = 34
+const mark_height = 11
 
 table Panel  | title: Str   | height: Int {
   speed      | "Speed"      | 220
@@ -57,6 +59,10 @@ pub fn svg(recording: Recording) -> Text {
   )
   y += 6
   add_lines(edit parts, edit y, summary.findings(recording))
+
+  y += heading_height
+  parts.push(draw_saturation_strip(recording, top: y))
+  y += 2 * mark_height
 
   for panel in Panel.all {
     y += heading_height
@@ -116,6 +122,12 @@ fn draw_panel(recording: Recording, panel: Panel, top: Int) -> Html {
   axis = Axis.covering(extent.low, extent.high, start: F64(bottom), end: F64(top))
 
   var parts = grid(time_axis(recording), axis), legend = List<Html>()
+  for side in Saturation.all {
+    parts.push(
+      "<path fill='{color(side)}' fill-opacity='0.13' d='{marks(recording, side, top, bottom)}'/>\n"
+    )
+  }
+
   for signal in panel.signals() {
     legend.push("<tspan dx='16' fill='{signal.color}'>━ {signal.label}</tspan>")
     parts.push("""
@@ -135,10 +147,14 @@ fn draw_panel(recording: Recording, panel: Panel, top: Int) -> Html {
     legend.push("<tspan dx='16' fill='#6b7280'>- - {name}</tspan>")
   }
 
+  frame(panel.title, legend, parts, top, panel.height)
+}
+
+fn frame(title: Str, legend: List<Html>, parts: List<Html>, top: Int, height: Int) -> Html {
   """
     <g>
-    <text x='{left}' y='{top - 8}'><tspan font-size='14' font-weight='bold'>{panel.title}</tspan>{legend}</text>
-    <rect x='{left}' y='{top}' width='{right - left}' height='{panel.height}' fill='none' stroke='#b6bdc8'/>
+    <text x='{left}' y='{top - 8}'><tspan font-size='14' font-weight='bold'>{title}</tspan>{legend}</text>
+    <rect x='{left}' y='{top}' width='{right - left}' height='{height}' fill='none' stroke='#b6bdc8'/>
     {parts}</g>
 
     """
@@ -186,4 +202,61 @@ fn trace(recording: Recording, signal: Signal, axis: Axis) -> Text {
   }
 
   path + "H{right}"
+}
+
+table color(side: Saturation) -> Str {
+  :high => "#d92d20"
+  :low  => "#0e90d2"
+}
+
+// A row of marks for each end of the output range. Their outlines keep a single step visible, even
+// when it's much narrower than a pixel.
+fn draw_saturation_strip(recording: Recording, top: Int) -> Html {
+  var parts = List<Html>(), legend = List<Html>()
+  for row, side in Saturation.all {
+    y = top + row * mark_height
+    legend.push("<tspan dx='16' fill='{color(side)}'>■ at the {side.name} limit</tspan>")
+    parts.push("""
+      <path class='saturated-{side.name}' fill='{color(side)}' stroke='{color(side)}' stroke-width='0.8' d='{marks(recording, side, y + 1, y + mark_height - 1)}'/>
+
+      """)
+  }
+
+  frame("Saturated", legend, parts, top, 2 * mark_height)
+}
+
+// A rectangle over each stretch of columns in which the output saturated on this side.
+fn marks(recording: Recording, side: Saturation, top: Int, bottom: Int) -> Text {
+  var path = ""
+  for stretch in stretches(recording.columns.map(column => column.is_saturated(side))) {
+    start = column_edge(recording, stretch.start)
+    path.add("M{start} {top}H{column_edge(recording, stretch.end)}V{bottom}H{start}Z")
+  }
+
+  path
+}
+
+data Stretch { start: Int, end: Int }
+
+fn stretches(flags: [Bool]) -> List<Stretch> {
+  // Every flag that's set is covered, and no other is.
+  claim every at in 0..flags.size {
+    if flags[at] { result.any(stretch => stretch.start <= at < stretch.end) }
+  }
+
+  claim every stretch in result {
+    0 <= stretch.start < stretch.end <= flags.size
+      and every at in stretch.start..stretch.end { flags[at] }
+  }
+
+  var found = List<Stretch>(), start = 0
+  for at, is_set in flags {
+    if not is_set {
+      if start < at { found.push(Stretch { start, end: at }) }
+      start = at + 1
+    }
+  }
+
+  if start < flags.size { found.push(Stretch { start, end: flags.size }) }
+  found
 }

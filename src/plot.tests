@@ -90,3 +90,27 @@ test "limits are drawn, unless they're too far from the signal" {
   loose.tuning.clamp = Limits { low: -1000 * one, high: 1000 * one }
   expect svg(record(loose, 10)).count("class='limit'") == 2
 }
+
+type Length = Int where 1 <= it <= 400
+
+test "a step is marked exactly when the output saturated in its column" (
+  seed: u64,
+  steps: Length,
+  max_columns: Length,
+  is_chattering: Bool,
+) {
+  // With so little inertia the loop is unstable, and jumps from one limit to the other.
+  setup = Setup { ..stormy_setup(seed), steps, inertia: if is_chattering { 0.001 } else { 0.1 } }
+  samples = all_samples(setup)
+  picture = svg(record(setup, max_columns))
+  width = (steps + max_columns - 1) / max_columns
+  for side in Saturation.all {
+    boxes = shapes(picture, "saturated-{side.name}")
+    for step in 0..steps {
+      first = step / width * width
+      column = samples[first..min(first + width, steps)]
+      is_marked = boxes.any(box => box[0].x < middle_of(step, setup) < box[1].x)
+      expect is_marked == column.any(sample => sample.saturation == side)
+    }
+  }
+}

@@ -1,4 +1,5 @@
 // Keeps what a run did, in memory that doesn't grow with its length.
+import ./controller { Saturation }
 import ./simulation { Sample, Setup, Simulation }
 
 // The least and the most that a signal reached.
@@ -20,6 +21,13 @@ pub data Column {
   friction: Extent,
   is_saturated_high: Bool,
   is_saturated_low: Bool,
+}
+
+pub fn Column.is_saturated(self, side: Saturation) -> Bool {
+  match side {
+    :high => @is_saturated_high
+    :low => @is_saturated_low
+  }
 }
 
 fn Column.of(sample: Sample, setup: Setup) -> Column {
