@@ -6,7 +6,7 @@ import ./plot
 import ./recording
 import ./summary
 
-// That's five to a pixel, so there's detail to zoom in on, and the file stays under a megabyte.
+// That's five to a pixel, so there's detail to zoom in on, and the file stays small.
 const max_columns = 5000
 
 // Runs a fixed-point PI speed loop against a wandering load and friction, and draws it as SVG.

@@ -79,6 +79,12 @@ pub fn svg(recording: Recording) -> Text {
 
   y += line_height
   add_lines(edit parts, edit y, summary.settings(recording.setup))
+  if recording.steps_per_column > 1 {
+    note = "Drawn {summary.steps_text(recording.steps_per_column)} at a time, "
+      + "with their extremes, and marked if any of them saturated"
+    add_lines(edit parts, edit y, [note])
+  }
+
   y += line_height
 
   page: Html = """

@@ -1,5 +1,6 @@
 // These tests read the picture as a person would, by its labels, and compare it with the run.
 import ./examples { all_samples, one, stormy_setup }
+import ./motor { Disturbance }
 import ./recording { record }
 import ./simulation { Sample, Setup }
 
@@ -73,7 +74,9 @@ test "every trace shows its signal's value at every step" {
 
 test "when steps share a column, the trace still reaches their extremes" {
   setup = stormy_setup(2)
-  points = read_trace(svg(record(setup, 7)), "load")
+  picture = svg(record(setup, 7))
+  expect picture.contains("Drawn 86 steps at a time")
+  points = read_trace(picture, "load")
   for step, sample in all_samples(setup) {
     start = 80.0 + 1000.0 * F64(step / 86 * 86) / 600.0
     drawn = points.filter(point => (point.x - start).abs() < 0.01)
@@ -112,5 +115,25 @@ test "a step is marked exactly when the output saturated in its column" (
       is_marked = boxes.any(box => box[0].x < middle_of(step, setup) < box[1].x)
       expect is_marked == column.any(sample => sample.saturation == side)
     }
+  }
+}
+
+test "the most extreme motors and loads are drawn inside the page" {
+  strength = each(0.0, 5e-324, 1e-200, 1e12)
+  setup = Setup {
+    ..stormy_setup(1),
+    targets: [each(0, one)],
+    inertia: each(1e-12, 1e12),
+    rate: each(1e-12, 1e12),
+    steps: each(1, 50),
+    disturbance: Disturbance { load: strength, friction: strength / 8.0, slowness: 1.0, seed: 1 },
+  }
+
+  picture = svg(record(setup, 20))
+  expect not picture.contains("NaN") and not picture.contains("Infinity")
+  height = number(between(picture, " height='", "'"))
+  for signal in Signal.all {
+    points = shapes(picture, signal.name)[0]
+    expect points.all(point => 80.0 <= point.x <= 1080.0 and 0.0 < point.y < height)
   }
 }

@@ -20,6 +20,25 @@ expect_text() {
 
 expect_exit 0 "$PROGRAM"
 expect_text err 'of 4,000 steps'
+python3 -c 'import xml.dom.minidom as xml; xml.parse("out")'
+
+# Another process draws the same bytes.
+mv out printed.svg
+expect_exit 0 "$PROGRAM" -o saved.svg
+cmp printed.svg saved.svg
+
+# A long, unstable run under a restless load still makes a small picture.
+expect_exit 0 "$PROGRAM" --steps 20000000 --inertia 0.001 --slowness 3ms -o long.svg
+expect_text err 'of 20,000,000 steps'
+[ "$(wc -c < long.svg)" -lt 2000000 ]
+
+# The largest gains and limits that a word can hold.
+most=raw:2147483647
+for format in Q32.0 Q1.31; do
+  expect_exit 0 "$PROGRAM" --gain-format $format --signal-format $format --kp $most --ki $most \
+    --kb $most --clamp raw:-2147483648..$most --output-range $most --inertia 1e-6 \
+    --target $most,raw:-2147483648
+done
 
 expect_exit 2 "$PROGRAM" --gain-format Q1.15
 expect_text err "--kp 6 doesn't fit in Q1.15"
