@@ -13,3 +13,16 @@
 5. Every right shift rounds half away from zero.
 6. Every step where the output saturated is marked in the picture.
 7. The same inputs and seed give the same traces.
+
+## Other rules
+- A gain can't be negative, since that would turn the loop or its anti-windup around.
+- A number that its format can't hold is refused, and so is one that isn't zero but would round to zero.
+- The clamp and the output range are rounded to the nearest word too, and the rules hold for those words.
+- A command that lands exactly on its limit has no excess, so it doesn't count as saturated.
+- The motor starts at rest. The integrator starts at zero, or at the nearest edge of a clamp that leaves zero out.
+- The targets are held in turn, each for an equal share of the run.
+- The controller reads the speed rounded to the signal format. A speed beyond that format reads as full scale, and the summary says on how many steps.
+- The load wanders between minus and plus `--load`, and a positive load pulls backward. The friction wanders between zero and `--friction`. It can stop and hold the rotor, but never reverses it.
+- `--slowness` has to be at least one step. The inertia and the rate are from 1e-12 to 1e12, the load and the friction at most 1e12, and a run at most 10^12 steps, which keeps the floating-point motor and the noise finite.
+- The summary's speed error is over the whole run, so it includes the climbs to each new target.
+- A clamp or an output limit isn't drawn if it's more than four times as far from zero as its signal ever gets.
