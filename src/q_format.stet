@@ -22,6 +22,16 @@ pub QFormat is Shown, FromText {
 pub fn QFormat.max_word(self) -> Word { (1 << (@integer_bits + @fraction_bits - 1)) - 1 }
 pub fn QFormat.min_word(self) -> Word { -@max_word() - 1 }
 
+// A format's range is that of m + n bits in two's complement.
+pub proof fn range_is_twos_complement(format: QFormat) {
+  claim format.max_word() - format.min_word() + 1
+    == 1 << (format.integer_bits + format.fraction_bits)
+  claim format.min_word() + format.max_word() == -1
+}
+
+// A value counted in the format's smallest steps, before any rounding.
+pub spec fn in_words(format: QFormat, value: F64) -> F64 { value * F64(1 << format.fraction_bits) }
+
 // The number that a word stands for, which an F64 holds exactly.
 pub fn QFormat.value(self, word: Word) -> F64 { F64(word) / F64(1 << @fraction_bits) }
 
@@ -32,7 +42,22 @@ pub fn QFormat.fit(self, word: Int) -> Word? {
 
 // A tie goes away from zero. Returns none if the value is outside the format's range.
 pub fn QFormat.nearest_word(self, value: F64) -> Word? {
+  spec nearest = in_words(self, value).round()
+  claim (result is not none) == (F64(@min_word()) <= nearest <= F64(@max_word()))
+  claim if result is some(word) { F64(word) == nearest and @min_word() <= word <= @max_word() }
+
+  proof rounded_float_converts_exactly(in_words(self, value), @min_word(), @max_word())
   @fit(try (value * F64(1 << @fraction_bits)).round().to_int())
+}
+
+proof fn rounded_float_converts_exactly(value: F64, low: Word, high: Word) {
+  claim if F64(low) <= value.round() <= F64(high) {
+    value.round().to_int() is some(word) and low <= word <= high
+  }
+
+  claim if value.round().to_int() is some(word) and low <= word <= high {
+    F64(word) == value.round() and F64(low) <= F64(word) <= F64(high)
+  }
 }
 
 // A number as the developer wrote it: its value, as in 0.5, or its word, as in raw:16384.

@@ -70,7 +70,7 @@ fn Totals.add(edit self, sample: Sample, setup: Setup) {
   if sample.saturation == :low { @saturated_low += 1 }
   clamp = setup.tuning.clamp
   if sample.integrator == clamp.low or sample.integrator == clamp.high { @at_clamp += 1 }
-  if sample.is_speed_clipped { @speed_clipped += 1 }
+  if sample.reading.is_clipped { @speed_clipped += 1 }
   error = setup.signal_format.value(sample.target) - sample.speed
   @squared_error += error * error
 }

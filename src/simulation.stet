@@ -2,7 +2,7 @@
 import ./controller { Controller, Saturation, Tuning }
 import ./fixed { Word }
 import ./motor { Disturbance, Motor, Positive, Torques }
-import ./q_format { QFormat }
+import ./q_format { QFormat, in_words }
 
 // The noise is only defined up to about 10^14 steps.
 pub type Steps = Int where 1 <= it <= 1_000_000_000_000
@@ -20,11 +20,40 @@ pub data Setup {
 
 pub fn Setup.seconds(self) -> F64 { F64(@steps) / @rate }
 
+// The speed as the controller sees it. `is_clipped` says that it was outside the signal format.
+pub data Reading { word: Word, is_clipped: Bool }
+
+pub spec fn is_reading_of(reading: Reading, speed: F64, format: QFormat) -> Bool {
+  nearest = in_words(format, speed).round()
+  if F64(format.min_word()) <= nearest <= F64(format.max_word()) {
+    not reading.is_clipped and F64(reading.word) == nearest
+  } else {
+    reading.is_clipped
+      and reading.word == if speed < 0.0 { format.min_word() } else { format.max_word() }
+  }
+}
+
+// Like a real sensor, this one reads full scale when the speed is beyond its range.
+fn read_speed(speed: F64, format: QFormat) -> Reading {
+  claim is_reading_of(result, speed, format)
+
+  // A speed that the format can hold is never misread by more than half a word. The rest of the
+  // margin is for the rounding in this claim's own subtraction.
+  spec exact = in_words(format, speed)
+  claim if F64(format.min_word()) <= exact <= F64(format.max_word()) {
+    (F64(result.word) - exact).abs() <= 0.50001
+  }
+
+  nearest = format.nearest_word(speed)
+  full_scale = if speed < 0.0 { format.min_word() } else { format.max_word() }
+  Reading { word: nearest else full_scale, is_clipped: nearest is none }
+}
+
 // One step. `speed` is the motor's true speed before it, and `integrator` is the value after it.
 pub data Sample {
   target: Word,
   speed: F64,
-  is_speed_clipped: Bool,  // The speed was outside the signal format.
+  reading: Reading,
   command: Word,
   integrator: Word,
   saturation: Saturation?,
@@ -56,16 +85,20 @@ pub fn Simulation.step(edit self) -> Sample? {
       and @setup.tuning.output.low <= sample.command <= @setup.tuning.output.high
   }
 
+  // The controller reads the motor's own speed, rounded to the signal format.
+  claim if result is some(sample) {
+    identical(sample.speed, old @motor.speed)
+      and is_reading_of(sample.reading, sample.speed, @setup.signal_format)
+  }
+
   if @steps_done >= @setup.steps { return none }
   format = @setup.signal_format
   share = Int(@steps_done).mul_div(@setup.targets.size, @setup.steps, :floor)
   target = @setup.targets[share else panic("a share is less than the number of targets")]
 
-  // Like a real sensor, this one reads full scale when the speed is beyond its range.
   speed = @motor.speed
-  reading = format.nearest_word(speed)
-  full_scale = if speed < 0.0 { format.min_word() } else { format.max_word() }
-  output = @controller.step(target, reading else full_scale)
+  reading = read_speed(speed, format)
+  output = @controller.step(target, reading.word)
 
   torques = @setup.disturbance.at(@steps_done)
   @motor.advance(format.value(output.command), torques, 1.0 / @setup.rate)
@@ -74,7 +107,7 @@ pub fn Simulation.step(edit self) -> Sample? {
   Sample {
     target,
     speed,
-    is_speed_clipped: reading is none,
+    reading,
     command: output.command,
     integrator: @controller.integrator,
     saturation: output.saturation,

@@ -48,9 +48,9 @@ test "a runaway speed reads as full scale, so the loop still pushes against it" 
 
   expect samples.any(sample => sample.speed > 2.0) and samples.any(sample => sample.speed < -2.1)
   for sample in samples {
-    if sample.speed.abs() < 1.99 { expect not sample.is_speed_clipped }
+    if sample.speed.abs() < 1.99 { expect not sample.reading.is_clipped }
     if sample.speed.abs() > 2.01 {
-      expect sample.is_speed_clipped and (sample.command < 0) == (sample.speed > 0.0)
+      expect sample.reading.is_clipped and (sample.command < 0) == (sample.speed > 0.0)
     }
   }
 }
@@ -66,4 +66,35 @@ test "the speed stays finite in the harshest setup" {
   })
 
   expect samples.all(sample => sample.speed.is_finite())
+}
+
+// Its words run from -8 to 7, in steps of 0.25.
+const q2_2 = QFormat { integer_bits: 2, fraction_bits: 2 }
+
+test read_speed {
+  0.124, q2_2  => Reading { word: 0, is_clipped: false }
+  0.125, q2_2  => Reading { word: 1, is_clipped: false }
+  -0.124, q2_2 => Reading { word: 0, is_clipped: false }
+  -0.125, q2_2 => Reading { word: -1, is_clipped: false }
+  1.874, q2_2  => Reading { word: 7, is_clipped: false }
+  1.875, q2_2  => Reading { word: 7, is_clipped: true }
+  -2.124, q2_2 => Reading { word: -8, is_clipped: false }
+  -2.125, q2_2 => Reading { word: -8, is_clipped: true }
+  1e48, q2_2   => Reading { word: 7, is_clipped: true }
+  -1e48, q2_2  => Reading { word: -8, is_clipped: true }
+}
+
+test "the controller acts on the word that's nearest to the speed" (seed: u64) {
+  // With a gain of 1, no integrator and a target of 0, the command is minus what was read.
+  stormy = stormy_setup(seed)
+  tuning = Tuning {
+    ..stormy.tuning,
+    proportional: one,
+    clamp: Limits { low: 0, high: 0 },
+    output: Limits { low: -100 * one, high: 100 * one },
+  }
+
+  for sample in all_samples(Setup { ..stormy, tuning, targets: [0] }) {
+    expect (F64(-sample.command) - sample.speed * F64(one)).abs() <= 0.5
+  }
 }
