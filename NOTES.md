@@ -23,6 +23,7 @@
 - The targets are held in turn, each for an equal share of the run.
 - The controller reads the speed rounded to the signal format. A speed beyond that format reads as full scale, and the summary says on how many steps.
 - The load wanders between minus and plus `--load`, and a positive load pulls backward. The friction wanders between zero and `--friction`. It can stop and hold the rotor, but never reverses it.
+- The load's and the friction's peaks come about every 0.7 times `--slowness`, counting the small ones, and their full swings about every 1.3 times.
 - `--slowness` has to be at least one step. The inertia and the rate are from 1e-12 to 1e12, the load and the friction at most 1e12, and a run at most 10^12 steps, which keeps the floating-point motor and the noise finite.
 - The summary's speed error is over the whole run, so it includes the climbs to each new target.
 - A clamp or an output limit isn't drawn if it's more than four times as far from zero as its signal ever gets.

@@ -33,6 +33,16 @@ pub spec fn scaled(tuning: Tuning, gain: Gain, value: Int) -> Int {
   rounded(gain * value, tuning.gain_bits)
 }
 
+// A step's values in exact arithmetic, where nothing can overflow. First the error is integrated.
+pub spec fn after_integrating(tuning: Tuning, integrator: Int, error: Int) -> Int {
+  limited(integrator + scaled(tuning, tuning.integral, error), tuning.clamp)
+}
+
+// Then this is the command that the controller would send if its output had no limits.
+pub spec fn wanted_command(tuning: Tuning, integrator: Int, error: Int) -> Int {
+  scaled(tuning, tuning.proportional, error) + after_integrating(tuning, integrator, error)
+}
+
 // The end of the output range that the controller wanted to go beyond.
 pub type Saturation = high | low
 
@@ -49,11 +59,9 @@ pub fn Controller.new(tuning: Tuning) -> Controller {
 }
 
 pub fn Controller.step(edit self, target: Word, speed: Word) -> Output {
-  // These are the step's values in exact arithmetic, where nothing can overflow.
   spec tuning = old @tuning
-  spec integrated =
-    limited(old @integrator + scaled(tuning, tuning.integral, target - speed), tuning.clamp)
-  spec wanted = scaled(tuning, tuning.proportional, target - speed) + integrated
+  spec integrated = after_integrating(tuning, old @integrator, target - speed)
+  spec wanted = wanted_command(tuning, old @integrator, target - speed)
 
   claim @tuning == tuning
 

@@ -35,6 +35,28 @@ pub fn stormy_setup(seed: u64) -> Setup {
   }
 }
 
+// A drive with lopsided limits, whose signals are in quarters. It shares no format, rate or
+// symmetry with the setups above, so a mix-up that they'd hide shows here.
+pub fn drive_setup(seed: u64) -> Setup {
+  Setup {
+    tuning: Tuning {
+      proportional: 10240,
+      integral: 164,
+      back_calculation: 82,
+      gain_bits: 12,
+      clamp: Limits { low: -100 * 4, high: 800 * 4 },
+      output: Limits { low: -200 * 4, high: 1000 * 4 },
+    },
+    gain_format: QFormat { integer_bits: 4, fraction_bits: 12 },
+    signal_format: QFormat { integer_bits: 14, fraction_bits: 2 },
+    targets: [3000 * 4, 1200 * 4, 2400 * 4],
+    inertia: 0.01,
+    disturbance: Disturbance { load: 300.0, friction: 600.0, slowness: 80.0, seed },
+    rate: 2000.0,
+    steps: 600,
+  }
+}
+
 pub fn all_samples(setup: Setup) -> List<Sample> {
   var simulation = Simulation(setup), samples = List<Sample>()
   while simulation.step() is some(sample) { samples.push(sample) }

@@ -1,5 +1,7 @@
 // Closes the loop: the controller reads the motor's speed, and the motor gets its command.
-import ./controller { Controller, Saturation, Tuning }
+import ./controller {
+  Controller, Saturation, Tuning, after_integrating, limited, scaled, wanted_command,
+}
 import ./fixed { Word }
 import ./motor { Disturbance, Motor, Positive, Torques }
 import ./q_format { QFormat, in_words }
@@ -60,6 +62,31 @@ pub data Sample {
   torques: Torques,
 }
 
+// Rule 3 and the saturation that's reported, for a step that began with this integrator.
+pub spec fn follows_control_law(sample: Sample, tuning: Tuning, integrator: Int) -> Bool {
+  error = sample.target - sample.reading.word
+  wanted = wanted_command(tuning, integrator, error)
+  reduction = scaled(tuning, tuning.back_calculation, wanted - sample.command)
+  sample.command == limited(wanted, tuning.output)
+    and (sample.saturation == :high) == (wanted > tuning.output.high)
+    and (sample.saturation == :low) == (wanted < tuning.output.low)
+    and sample.integrator
+      == limited(after_integrating(tuning, integrator, error) - reduction, tuning.clamp)
+}
+
+// The target and the torques that belong to this step of the run, which counts from zero.
+pub spec fn is_on_schedule(sample: Sample, setup: Setup, step: Int) -> Bool {
+  0 <= step < setup.steps
+    and setup.targets.get(step * setup.targets.size / setup.steps) == sample.target
+    and identical(sample.torques, setup.disturbance.at(step))
+}
+
+// Where a step's command and torques leave the motor. Only claims use this.
+fn driven(take motor: Motor, sample: Sample, setup: Setup) -> Motor {
+  motor.advance(setup.signal_format.value(sample.command), sample.torques, 1.0 / setup.rate)
+  motor
+}
+
 pub type Simulation {
   pub readonly setup: Setup,
   controller: Controller,
@@ -90,6 +117,18 @@ pub fn Simulation.step(edit self) -> Sample? {
     identical(sample.speed, old @motor.speed)
       and is_reading_of(sample.reading, sample.speed, @setup.signal_format)
   }
+
+  claim if result is some(sample) {
+    follows_control_law(sample, @setup.tuning, old @controller.integrator)
+      and sample.integrator == @controller.integrator
+  }
+
+  claim if result is some(sample) {
+    is_on_schedule(sample, @setup, old @steps_done) and @steps_done == old @steps_done + 1
+  }
+
+  // The motor gets the command and the torques that are reported, for one step's time.
+  claim if result is some(sample) { identical(@motor, driven(old @motor, sample, @setup)) }
 
   if @steps_done >= @setup.steps { return none }
   format = @setup.signal_format

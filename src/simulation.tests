@@ -1,5 +1,5 @@
 import ./controller { Limits }
-import ./examples { all_samples, calm_setup, one, stormy_setup }
+import ./examples { all_samples, calm_setup, drive_setup, one, stormy_setup }
 
 test "a calm loop starts at full torque, and settles on its target" {
   samples = all_samples(calm_setup())
@@ -97,4 +97,63 @@ test "the controller acts on the word that's nearest to the speed" (seed: u64) {
   for sample in all_samples(Setup { ..stormy, tuning, targets: [0] }) {
     expect (F64(-sample.command) - sample.speed * F64(one)).abs() <= 0.5
   }
+}
+
+// "One step" from README.md, with the numbers of `drive_setup` written out.
+test "a whole run agrees with a plain model of the loop" (seed: u64) {
+  setup = drive_setup(seed)
+  samples = all_samples(setup)
+  var speed = 0.0, integrator = 0
+  for step, sample in samples {
+    expect sample.torques == setup.disturbance.at(step)
+    expect (sample.speed - speed).abs() < 1e-9
+
+    error = [12000, 4800, 9600][step / 200] - nearest(4.0 * sample.speed)
+    integrator = (integrator + times_gain(164, error)).clamp(-400, 3200)
+    demand = times_gain(10240, error) + integrator
+    command = demand.clamp(-800, 4000)
+    integrator = (integrator - times_gain(82, demand - command)).clamp(-400, 3200)
+    expect sample.command == command and sample.integrator == integrator
+    expect (sample.saturation == :high) == (demand > 4000)
+    expect (sample.saturation == :low) == (demand < -800)
+
+    // A torque of 1 adds 0.05 to the speed in a step.
+    speed = sample.speed + 0.05 * (F64(command) / 4.0 - sample.torques.load)
+    braking = 0.05 * sample.torques.friction
+    speed = if speed > 0.0 { max(speed - braking, 0.0) } else { min(speed + braking, 0.0) }
+  }
+
+  expect Saturation.all.all(side => samples.any(sample => sample.saturation == side))
+}
+
+fn nearest(value: F64) -> Int { value.round().to_int() else panic("{value} is too large") }
+fn times_gain(gain: Int, value: Int) -> Int { nearest(F64(gain * value) / 4096.0) }
+
+// The number of steps from one peak to the next, on average.
+fn peak_spacing(values: [F64]) -> Int {
+  var peaks = 0
+  for at in 1..values.size - 1 {
+    if values[at] > values[at - 1] and values[at] >= values[at + 1] { peaks += 1 }
+  }
+
+  values.size / peaks
+}
+
+// The number of steps from one swing up through `middle` to the next, on average.
+fn swing_spacing(values: [F64], middle: F64) -> Int {
+  var swings = 0
+  for at in 1..values.size {
+    if values[at - 1] < middle <= values[at] { swings += 1 }
+  }
+
+  values.size / swings
+}
+
+test "the slowness lies between the spacing of all the peaks and that of the full swings" {
+  setup = Setup { ..stormy_setup(each(u64(1), 2, 3)), steps: 30_000 }  // The slowness is 100 steps.
+  samples = all_samples(setup)
+  loads = samples.map(sample => sample.torques.load)
+  frictions = samples.map(sample => sample.torques.friction)
+  expect 60 <= peak_spacing(loads) <= 80 and 115 <= swing_spacing(loads, 0.0) <= 145
+  expect 60 <= peak_spacing(frictions) <= 80 and 115 <= swing_spacing(frictions, 0.1) <= 145
 }
