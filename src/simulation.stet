@@ -81,10 +81,30 @@ pub spec fn is_on_schedule(sample: Sample, setup: Setup, step: Int) -> Bool {
     and identical(sample.torques, setup.disturbance.at(step))
 }
 
-// Where a step's command and torques leave the motor. Only claims use this.
-fn driven(take motor: Motor, sample: Sample, setup: Setup) -> Motor {
+// The speed that a step's command and torques leave the motor at. Only claims use this.
+fn speed_after(sample: Sample, setup: Setup) -> F64 {
+  var motor = Motor { inertia: setup.inertia, speed: sample.speed }
   motor.advance(setup.signal_format.value(sample.command), sample.torques, 1.0 / setup.rate)
-  motor
+  motor.speed
+}
+
+// Each step starts where the one before it ended, and the first starts at rest.
+spec fn integrator_before(step: Int, samples: [Sample], setup: Setup) -> Int {
+  if samples.get(step - 1) is some(last) { last.integrator } else { limited(0, setup.tuning.clamp) }
+}
+
+spec fn speed_before(step: Int, samples: [Sample], setup: Setup) -> F64 {
+  if samples.get(step - 1) is some(last) { speed_after(last, setup) } else { 0.0 }
+}
+
+// These are the first steps of this setup's run, in order and with none left out.
+pub spec fn is_run_of(samples: [Sample], setup: Setup) -> Bool {
+  every step, sample in samples {
+    is_on_schedule(sample, setup, step)
+      and identical(sample.speed, speed_before(step, samples, setup))
+      and is_reading_of(sample.reading, sample.speed, setup.signal_format)
+      and follows_control_law(sample, setup.tuning, integrator_before(step, samples, setup))
+  }
 }
 
 pub type Simulation {
@@ -92,13 +112,20 @@ pub type Simulation {
   controller: Controller,
   motor: Motor,
   steps_done: Size,
+  pub readonly samples: ProofOnly<List<Sample>>,  // every step so far
 }
-  claim @controller.tuning == @setup.tuning
+  claim @controller.tuning == @setup.tuning, identical(@motor.inertia, @setup.inertia)
+  claim @samples.size == @steps_done <= @setup.steps
+  claim @controller.integrator == integrator_before(@steps_done, @samples, @setup)
+  claim identical(@motor.speed, speed_before(@steps_done, @samples, @setup))
+  claim is_run_of(@samples, @setup)
 
 pub fn Simulation.new(take setup: Setup) -> Simulation {
+  claim identical(result.setup, old setup), result.samples.size == 0
+
   controller = Controller(setup.tuning)
   motor = Motor { inertia: setup.inertia }
-  Simulation { setup, controller, motor, steps_done: 0 }
+  Simulation { setup, controller, motor, steps_done: 0, samples: proof_only([]) }
 }
 
 // Returns none when the run is over.
@@ -112,23 +139,9 @@ pub fn Simulation.step(edit self) -> Sample? {
       and @setup.tuning.output.low <= sample.command <= @setup.tuning.output.high
   }
 
-  // The controller reads the motor's own speed, rounded to the signal format.
-  claim if result is some(sample) {
-    identical(sample.speed, old @motor.speed)
-      and is_reading_of(sample.reading, sample.speed, @setup.signal_format)
-  }
-
-  claim if result is some(sample) {
-    follows_control_law(sample, @setup.tuning, old @controller.integrator)
-      and sample.integrator == @controller.integrator
-  }
-
-  claim if result is some(sample) {
-    is_on_schedule(sample, @setup, old @steps_done) and @steps_done == old @steps_done + 1
-  }
-
-  // The motor gets the command and the torques that are reported, for one step's time.
-  claim if result is some(sample) { identical(@motor, driven(old @motor, sample, @setup)) }
+  // What's reported is the run's next step, so all of the type's claims apply to it.
+  claim if result is some(sample) { identical(@samples, old @samples + [sample]) }
+  claim if result is none { identical(@samples, old @samples) }
 
   if @steps_done >= @setup.steps { return none }
   format = @setup.signal_format
@@ -141,9 +154,8 @@ pub fn Simulation.step(edit self) -> Sample? {
 
   torques = @setup.disturbance.at(@steps_done)
   @motor.advance(format.value(output.command), torques, 1.0 / @setup.rate)
-  @steps_done += 1
 
-  Sample {
+  sample = Sample {
     target,
     speed,
     reading,
@@ -152,4 +164,8 @@ pub fn Simulation.step(edit self) -> Sample? {
     saturation: output.saturation,
     torques,
   }
+
+  @steps_done += 1
+  @samples = proof_only(@samples + [sample])
+  sample
 }
