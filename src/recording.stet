@@ -1,6 +1,6 @@
 // Keeps what a run did, in memory that doesn't grow with its length.
-import ./controller { Saturation }
-import ./simulation { Sample, Setup, Simulation }
+import ./controller { Limits, Saturation }
+import ./simulation { Sample, Setup, Simulation, is_run_of }
 
 // The least and the most that a signal reached.
 pub data Extent { low: F64, high: F64 }
@@ -75,26 +75,80 @@ fn Totals.add(edit self, sample: Sample, setup: Setup) {
   @squared_error += error * error
 }
 
+spec fn are_totals_of(totals: Totals, samples: [Sample], clamp: Limits) -> Bool {
+  totals.saturated_high == samples.count(sample => sample.saturation == :high)
+    and totals.saturated_low == samples.count(sample => sample.saturation == :low)
+    and totals.at_clamp
+      == samples.count(sample => sample.integrator == clamp.low or sample.integrator == clamp.high)
+    and totals.speed_clipped == samples.count(sample => sample.reading.is_clipped)
+}
+
+// Every saturated step's column is flagged, on the side where it saturated.
+pub spec fn flags_every_saturation(columns: [Column], width: Int, samples: [Sample]) -> Bool {
+  width >= 1 and every step, sample in samples {
+    step / width < columns.size
+      and if sample.saturation is some(side) { columns[step / width].is_saturated(side) }
+  }
+}
+
+// A column is flagged only if one of its own steps saturated on that side.
+pub spec fn flags_only_saturation(
+  columns: [Column],
+  width: Int,
+  samples: [Sample],
+  side: Saturation,
+) -> Bool {
+  width >= 1 and every at, column in columns {
+    if column.is_saturated(side) {
+      any step, sample in samples { step / width == at and sample.saturation == side }
+    }
+  }
+}
+
 pub type Recording {
   pub readonly setup: Setup,
   pub readonly steps_per_column: Int,  // The last column may have fewer.
-  pub readonly columns: List<Column> = [],
-  pub readonly totals: Totals = Totals {},
+  pub readonly columns: List<Column>,
+  pub readonly totals: Totals,
+  pub readonly samples: ProofOnly<List<Sample>>,
 }
+  // It's a record of the whole run.
+  claim @samples.size == @setup.steps, is_run_of(@samples, @setup)
+  claim are_totals_of(@totals, @samples, @setup.tuning.clamp)
+  claim @steps_per_column >= 1, @columns.size == (@setup.steps - 1) / @steps_per_column + 1
+
+  // Rule 6, as far as the columns.
+  claim flags_every_saturation(@columns, @steps_per_column, @samples)
+  claim flags_only_saturation(@columns, @steps_per_column, @samples, :high)
+  claim flags_only_saturation(@columns, @steps_per_column, @samples, :low)
 
 // Runs the whole test.
 pub fn record(setup: Setup, max_columns: Int) -> Recording {
   require max_columns >= 1
 
-  var recording = Recording { setup, steps_per_column: Int(setup.steps).ceil_div(max_columns) }
+  claim identical(result.setup, setup)
+
+  // Steps share a column only as far as they have to.
+  claim result.columns.size <= max_columns
+  claim (result.steps_per_column - 1) * max_columns < setup.steps
+
+  steps_per_column = Int(setup.steps).ceil_div(max_columns)
+  var columns = List<Column>(), totals = Totals {}
   var simulation = Simulation(setup), step = 0
   while simulation.step() is some(sample) {
-    add_step(edit recording.columns, step / recording.steps_per_column, Column.of(sample, setup))
-    recording.totals.add(sample, setup)
+    invariant identical(simulation.setup, setup), step == simulation.samples.size
+    invariant are_totals_of(totals, simulation.samples, setup.tuning.clamp)
+    invariant columns.size == if step == 0 { 0 } else { (step - 1) / steps_per_column + 1 }
+    invariant flags_every_saturation(columns, steps_per_column, simulation.samples)
+    invariant flags_only_saturation(columns, steps_per_column, simulation.samples, :high)
+    invariant flags_only_saturation(columns, steps_per_column, simulation.samples, :low)
+
+    add_step(edit columns, step / steps_per_column, Column.of(sample, setup))
+    totals.add(sample, setup)
     step += 1
   }
 
-  recording
+  Recording { setup, steps_per_column, columns, totals, samples: simulation.samples }
 }
 
 fn add_step(edit columns: List<Column>, at: Int, step: Column) {

@@ -1,4 +1,5 @@
-import ./examples { all_samples, one, stormy_setup }
+import ./examples { all_samples, drive_setup, one, stormy_setup }
+import ./q_format { QFormat }
 
 type ColumnLimit = Int where 1 <= it <= 700
 
@@ -45,4 +46,30 @@ test "the totals count every step, however few columns there are" (seed: u64) {
     at_clamp: samples.count(sample => Int(sample.integrator).abs() == one / 2),
     squared_error: samples.sum(sample => (0.5 - sample.speed) * (0.5 - sample.speed)),
   }
+}
+
+test "the columns and the error are in the signal format, and not the gains'" (seed: u64) {
+  setup = drive_setup(seed)
+  samples = all_samples(setup)
+  recording = record(setup, 600)
+  for step, sample in samples {
+    column = recording.columns[step]
+    expect column.target == Extent.at(F64(sample.target) / 4.0)
+    expect column.command == Extent.at(F64(sample.command) / 4.0)
+    expect column.integrator == Extent.at(F64(sample.integrator) / 4.0)
+  }
+
+  errors = samples.map(sample => F64(sample.target) / 4.0 - sample.speed)
+  expect recording.totals.squared_error == errors.sum(error => error * error)
+}
+
+test "the totals count the steps on which the speed was beyond its format" {
+  setup = Setup {
+    ..stormy_setup(1),
+    signal_format: QFormat { integer_bits: 2, fraction_bits: 16 },
+    inertia: 0.001,
+  }
+
+  beyond = all_samples(setup).count(sample => sample.speed.abs() > 2.0)
+  expect 0 < beyond < 600 and record(setup, 3).totals.speed_clipped == beyond
 }
