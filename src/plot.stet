@@ -108,9 +108,12 @@ fn time_axis(recording: Recording) -> Axis {
   Axis { low: 0.0, high: recording.setup.seconds(), start: F64(left), end: F64(right) }
 }
 
-// Where a column begins, which is also where the one before it ends.
-fn column_edge(recording: Recording, column: Int) -> F64 {
-  step = min(column * recording.steps_per_column, recording.setup.steps)
+// The step that a column begins at, which is also where the one before it ends.
+fn first_step(recording: Recording, column: Int) -> Int {
+  min(column * recording.steps_per_column, recording.setup.steps)
+}
+
+fn step_edge(recording: Recording, step: Int) -> F64 {
   pixel(time_axis(recording).position(F64(step) / recording.setup.rate))
 }
 
@@ -199,7 +202,7 @@ fn trace(recording: Recording, signal: Signal, axis: Axis) -> Text {
     high = pixel(axis.position(extent.high))
     if low == y and high == y { continue }
 
-    path.add("H{column_edge(recording, index)}")
+    path.add("H{step_edge(recording, first_step(recording, index))}")
     nearer_first = if (low - y).abs() <= (high - y).abs() { [low, high] } else { [high, low] }
     for next in nearer_first {
       if next != y { path.add("V{next}") }
@@ -231,18 +234,69 @@ fn draw_saturation_strip(recording: Recording, top: Int) -> Html {
   frame("Saturated", legend, parts, top, 2 * mark_height)
 }
 
-// A rectangle over each stretch of columns in which the output saturated on this side.
+// A rectangle over each stretch of steps that's marked on this side.
 fn marks(recording: Recording, side: Saturation, top: Int, bottom: Int) -> Text {
   var path = ""
-  for stretch in stretches(recording.columns.map(column => column.is_saturated(side))) {
-    start = column_edge(recording, stretch.start)
-    path.add("M{start} {top}H{column_edge(recording, stretch.end)}V{bottom}H{start}Z")
+  for stretch in marked_steps(recording, side) {
+    start = step_edge(recording, stretch.start)
+    path.add("M{start} {top}H{step_edge(recording, stretch.end)}V{bottom}H{start}Z")
   }
 
   path
 }
 
 data Stretch { start: Int, end: Int }
+
+fn marked_steps(recording: Recording, side: Saturation) -> List<Stretch> {
+  spec width = recording.steps_per_column
+
+  // Rule 6: every step that saturated on this side is under a mark.
+  claim every step, sample in recording.samples {
+    if sample.saturation == side { result.any(stretch => stretch.start <= step < stretch.end) }
+  }
+
+  // A step is marked only if it saturated on this side, or shares its column with one that did.
+  claim every stretch in result {
+    0 <= stretch.start < stretch.end <= recording.setup.steps
+      and every covered in stretch.start..stretch.end {
+        any step, sample in recording.samples {
+          step / width == covered / width and sample.saturation == side
+        }
+      }
+  }
+
+  flagged = stretches(recording.columns.map(column => column.is_saturated(side)))
+  marked = flagged.map(columns => steps_in(recording, columns))
+
+  prove every step, sample in recording.samples {
+    if sample.saturation == side { marked.any(stretch => stretch.start <= step < stretch.end) }
+  } by {
+    if flagged.find_where(columns => columns.start <= step / width < columns.end) is some(at) {
+      prove marked[at].start <= step < marked[at].end
+    }
+  }
+
+  prove every at, stretch in marked {
+    every step in stretch.start..stretch.end { recording.columns[step / width].is_saturated(side) }
+  } by {
+    prove flagged[at].start <= step / width < flagged[at].end
+  }
+
+  marked
+}
+
+fn steps_in(recording: Recording, columns: Stretch) -> Stretch {
+  claim if 0 <= columns.start < columns.end <= recording.columns.size {
+    0 <= result.start < result.end <= recording.setup.steps
+  }
+
+  claim every step in 0..recording.setup.steps {
+    (result.start <= step < result.end)
+      == (columns.start <= step / recording.steps_per_column < columns.end)
+  }
+
+  Stretch { start: first_step(recording, columns.start), end: first_step(recording, columns.end) }
+}
 
 fn stretches(flags: [Bool]) -> List<Stretch> {
   // Every flag that's set is covered, and no other is.
