@@ -1,5 +1,5 @@
 // These tests read the picture as a person would, by its labels, and compare it with the run.
-import ./examples { all_samples, one, stormy_setup }
+import ./examples { all_samples, calm_setup, drive_setup, one, stormy_setup }
 import ./motor { Disturbance }
 import ./recording { record }
 import ./simulation { Sample, Setup }
@@ -13,9 +13,44 @@ fn number(text: Str) -> F64 { text.to_float() else panic("{text} isn't a number"
 
 data Point { x: F64, y: F64 }
 
-// The corners of each shape in the path of this class, whose commands are M, H, V and Z.
+fn attribute(element: Str, name: Str) -> Text { between(element, " {name}='", "'") }
+
+// Each element has a line to itself.
+fn elements(picture: Str, part: Str) -> List<Text> {
+  picture.lines().filter(line => line.contains(part)).map(line => "{line}")
+}
+
+fn only_element(picture: Str, part: Str) -> Text {
+  [element] = elements(picture, part) else panic("there isn't exactly one {part}")
+  element
+}
+
+fn panel_titled(picture: Str, title: Str) -> Text {
+  panel = picture.split_text("<g>").first_where(part => part.contains("'bold'>{title}</tspan>"))
+    else panic("there's no panel for {title}")
+  panel.cut_text("</g>").0
+}
+
+// The top and the bottom of a panel's frame.
+fn frame_of(panel: Str) -> (F64, F64) {
+  rectangle = only_element(panel, "<rect")
+  top = number(attribute(rectangle, "y"))
+  (top, top + number(attribute(rectangle, "height")))
+}
+
+fn legend_color(panel: Str, label: Str) -> Text {
+  entry = panel.split_text("<tspan").first_where(part => part.contains(" {label}</tspan>"))
+    else panic("the legend has no {label}")
+  attribute(entry, "fill")
+}
+
 fn shapes(picture: Str, class: Str) -> List<List<Point>> {
-  path = between(between(picture, "class='{class}'", "/>"), " d='", "'")
+  corners(only_element(picture, "class='{class}'"))
+}
+
+// The corners of each shape in a path, whose commands are M, H, V and Z.
+fn corners(element: Str) -> List<List<Point>> {
+  path = attribute(element, "d")
   var found = List<List<Point>>(), at = Point { x: 0.0, y: 0.0 }
   spaced = path.replace("Z", "").replace("M", ";M").replace("H", ";H").replace("V", ";V")
   for command in spaced.split(';') {
@@ -115,7 +150,62 @@ test "a step is marked exactly when the output saturated in its column" (
       is_marked = boxes.any(box => box[0].x < middle_of(step, setup) < box[1].x)
       expect is_marked == column.any(sample => sample.saturation == side)
     }
+
+    // A mark begins and ends on the edge of a step.
+    for box in boxes {
+      edges = box.map(corner => (corner.x - 80.0) / 1000.0 * F64(steps))
+      expect edges.all(edge => (edge - edge.round()).abs() < 0.01 and edge < F64(steps) + 0.01)
+    }
   }
+}
+
+// Whether these corners go around a rectangle from `top` to `bottom`.
+fn is_rectangle(box: [Point], top: F64, bottom: F64) -> Bool {
+  box.size == 4
+    and box[0].x <= box[1].x
+    and box.map(corner => corner.y) == [top, top, bottom, bottom]
+    and box[2].x == box[1].x
+    and box[3].x == box[0].x
+}
+
+test "each side's marks fill their own row of the strip, in the legend's color" {
+  strip = panel_titled(svg(record(drive_setup(1), each(7, 600))), "Saturated")
+  (top, bottom) = frame_of(strip)
+  middle = (top + bottom) / 2.0
+  expect bottom - top >= 20.0
+  expect legend_color(strip, "at the high limit") != legend_color(strip, "at the low limit")
+
+  (side, row_top, row_bottom) = each(("high", top, middle), ("low", middle, bottom))
+  element = only_element(strip, "class='saturated-{side}'")
+  expect attribute(element, "fill") == legend_color(strip, "at the {side} limit")
+  expect not element.contains("opacity")
+
+  boxes = corners(element)
+  expect boxes.size > 0 and boxes.all(box => is_rectangle(box, row_top + 1.0, row_bottom - 1.0))
+}
+
+test "a lone saturated step that's too narrow to see still has an outline" {
+  // Only the first step saturates, since it takes the motor most of the way to its target.
+  setup = Setup { ..calm_setup(), inertia: 0.01, targets: [one / 5], steps: 50_000 }
+  recording = record(setup, 50_000)
+  expect recording.totals.saturated_high == 1
+
+  element = only_element(svg(recording), "class='saturated-high'")
+  expect corners(element).map(box => (box[0].x, box[1].x)) == [(80.0, 80.02)]
+  expect attribute(element, "stroke") == attribute(element, "fill")
+  expect number(attribute(element, "stroke-width")) >= 0.5
+}
+
+test "every panel is shaded from top to bottom wherever the strip is marked" {
+  picture = svg(record(drive_setup(1), 600))
+  panel = panel_titled(picture, each("Speed", "Command", "Integrator", "Load"))
+  (top, bottom) = frame_of(panel)
+  mark = only_element(picture, "class='saturated-{each("high", "low")}'")
+  shade = only_element(panel, "<path fill='{attribute(mark, "fill")}'")
+  expect 0.05 <= number(attribute(shade, "fill-opacity")) <= 0.3
+  expect corners(shade).all(box => is_rectangle(box, top, bottom))
+  expect corners(shade).map(box => (box[0].x, box[1].x))
+    == corners(mark).map(box => (box[0].x, box[1].x))
 }
 
 test "the most extreme motors and loads are drawn inside the page" {
