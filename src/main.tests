@@ -64,6 +64,21 @@ test "the picture is printed or saved, and depends only on the options and the s
   })
 }
 
+test "steps share a column only above 5,000 steps" with scenarios {
+  with_tool(() => {
+    expect not run_command("--steps 5000").stdout.contains("at a time")
+    expect run_command("--steps 5001").stdout.contains("Drawn 2 steps at a time")
+  })
+}
+
+test "the picture has each line of the summary" with scenarios {
+  with_tool(() => {
+    result = run_command("--signal-format Q1.15 --load 5 --steps 500")
+    lines = result.stderr.trim_end().lines()
+    expect lines.size == 7 and lines.all(line => result.stdout.contains(">{line}</text>"))
+  })
+}
+
 test "a picture that can't be saved ends the run with 1" with scenarios {
   with_tool(() => {
     result = run_command("--steps 5 -o missing/run.svg")

@@ -1,4 +1,5 @@
 // These tests read the picture as a person would, by its labels, and compare it with the run.
+import ./controller { Tuning }
 import ./examples { all_samples, calm_setup, drive_setup, one, stormy_setup }
 import ./motor { Disturbance }
 import ./recording { record }
@@ -68,17 +69,20 @@ fn corners(element: Str) -> List<List<Point>> {
   found
 }
 
-// The trace of this class, with each y turned into a value by its panel's labels.
-fn read_trace(picture: Str, class: Str) -> List<Point> {
-  panel = picture.split_text("<g>").first_where(part => part.contains("class='{class}'"))
-    else panic("no panel has {class}")
-  labels = panel.lines().filter(line => line.contains("text-anchor='end'"))
-  ys = labels.map(line => number(between(line, " y='", "'")))
+// A path's corners, with each y turned into a value by its panel's labels.
+fn read_path(panel: Str, element: Str) -> List<Point> {
+  labels = elements(panel, "text-anchor='end'")
+  ys = labels.map(line => number(attribute(line, "y")))
   values = labels.map(line => number(between(line, "'>", "<")))
   last = labels.size - 1
   slope = (values[last] - values[0]) / (ys[last] - ys[0])
-  shapes(panel, class)[0]
-    .map(point => Point { x: point.x, y: values[0] + (point.y - ys[0]) * slope })
+  corners(element)[0].map(point => Point { x: point.x, y: values[0] + (point.y - ys[0]) * slope })
+}
+
+fn read_trace(picture: Str, class: Str) -> List<Point> {
+  panel = picture.split_text("<g>").first_where(part => part.contains("class='{class}'"))
+    else panic("no panel has {class}")
+  read_path(panel, only_element(panel, "class='{class}'"))
 }
 
 fn middle_of(step: Int, setup: Setup) -> F64 {
@@ -127,6 +131,90 @@ test "limits are drawn, unless they're too far from the signal" {
   var loose = copy setup
   loose.tuning.clamp = Limits { low: -1000 * one, high: 1000 * one }
   expect svg(record(loose, 10)).count("class='limit'") == 2
+}
+
+// The values at which a panel has a dashed line right across it, to the nearest whole number.
+fn dashed_lines(panel: Str) -> List<F64> {
+  (top, bottom) = frame_of(panel)
+  elements(panel, "stroke-dasharray").map(line => {
+    ends = corners(line)[0]
+    expect ends.map(end => end.x) == [80.0, 1080.0] and top < ends[0].y < bottom
+    read_path(panel, line)[0].y.round()
+  })
+}
+
+test "the dashed lines are at the output range and the clamp, and are named for them" {
+  picture = svg(record(drive_setup(1), 600))
+  command = panel_titled(picture, "Command")
+  integrator = panel_titled(picture, "Integrator")
+  expect dashed_lines(command) == [-200.0, 1000.0] and command.contains("- - output range<")
+  expect dashed_lines(integrator) == [-100.0, 800.0] and integrator.contains("- - clamp<")
+  expect not panel_titled(picture, each("Speed", "Load")).contains("stroke-dasharray")
+}
+
+test "a limit is drawn up to four times as far from zero as its signal gets" {
+  (clamp, expected): (Limits, List<F64>) = each(
+    (Limits { low: -400, high: 400 }, [-100.0, 100.0]),
+    (Limits { low: -401, high: 400 }, [100.0]),
+    (Limits { low: -400, high: 401 }, [-100.0]),
+  )
+
+  // The only step takes the integrator to 25, or to -25.
+  drive = drive_setup(1)
+  tuning = Tuning { ..drive.tuning, integral: 4096, back_calculation: 0, clamp }
+  setup = Setup { ..drive, tuning, targets: [each(100, -100)], steps: 1 }
+  expect dashed_lines(panel_titled(svg(record(setup, 1)), "Integrator")) == expected
+}
+
+test "the time axis is in seconds, from the start of the run to its end" {
+  (rate, steps, last_label) = each((2000.0, 600, "0.3 s"), (0.5, 47, "90 s"), (1e5, 1, "0.00001 s"))
+  picture = svg(record(Setup { ..drive_setup(1), rate, steps }, 7))
+  labels = elements(picture, "text-anchor='middle'")
+  expect labels.size >= 5 and labels[0].ends_with(">0 s</text>")
+  expect labels[labels.size - 1].ends_with(">{last_label}</text>")
+  for label in labels {
+    step = number(between(label, "'>", " s</text>")) * rate
+    x = attribute(label, "x")
+    expect (number(x) - 80.0 - 1000.0 * step / F64(steps)).abs() < 0.01
+    expect elements(picture, "<path stroke='#e5e7eb' d='M{x} ").count(line => line.contains("V"))
+      == 4
+  }
+}
+
+test "each trace is in its own panel, right across it, in the color of its name" {
+  (class, title, label) = each(
+    ("target", "Speed", "target"),
+    ("speed", "Speed", "actual"),
+    ("command", "Command", "sent to the motor"),
+    ("integrator", "Integrator", "after the step"),
+    ("load", "Load", "load torque"),
+    ("friction", "Load", "friction"),
+  )
+
+  panel = panel_titled(svg(record(drive_setup(1), each(7, 600))), title)
+  color = legend_color(panel, label)
+  element = only_element(panel, "stroke='{color}'")
+  expect attribute(element, "class") == class and attribute(element, "fill") == "none"
+  expect number(attribute(element, "stroke-width")) >= 1.0
+
+  [points] = corners(element) else panic("the trace is broken")
+  (top, bottom) = frame_of(panel)
+  expect points[0].x == 80.0 and points[points.size - 1].x == 1080.0
+  expect points.all(point => top < point.y < bottom)
+}
+
+test "the panels run down the page without overlapping" {
+  picture = svg(record(drive_setup(1), each(7, 600)))
+  var above = 0.0
+  for title in ["Saturated", "Speed", "Command", "Integrator", "Load"] {
+    (top, bottom) = frame_of(panel_titled(picture, title))
+    expect above + 20.0 < top
+    above = bottom
+  }
+
+  height = number(attribute(picture, "height"))
+  expect picture.contains("viewBox='0 0 1120 {height}'") and above < height
+  expect elements(picture, "<text").all(text => number(attribute(text, "y")) < height)
 }
 
 type Length = Int where 1 <= it <= 400
