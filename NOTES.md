@@ -12,7 +12,7 @@
 4. No product or sum in the controller overflows 64 bits, whatever the gains and speeds.
 5. Every right shift rounds half away from zero.
 6. Every step where the output saturated is marked in the picture.
-7. The same inputs and seed give the same traces.
+7. The same inputs and seed give the same traces, in later versions too, since developers save their seeds.
 
 ## Other rules
 - A gain can't be negative, since that would turn the loop or its anti-windup around.

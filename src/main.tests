@@ -24,6 +24,21 @@ test "a run that was worked by hand" with scenarios {
   })
 }
 
+// Rule 7. A change that fails this gives another run for options that a developer has saved.
+test "the defaults give the run that they always have" with scenarios {
+  with_tool(() => {
+    expect run_command("").stderr == """
+      Gains in Q16.16: kp 6 (raw 393216), ki 0.10001 (raw 6554), kb 0.020004 (raw 1311)
+      Signals in Q16.16: clamp -0.8 to 0.8, output -0.95 to 0.95
+      Motor: inertia 0.15, load up to 1.3, friction up to 0.25, slowness 0.8 s, seed 1
+      Saturated on 734 of 4,000 steps at 1000 Hz: 257 high, 477 low
+      Integrator: -0.8 to 0.78856, at its clamp on 70 steps
+      Speed error: 0.2231 RMS
+
+      """
+  })
+}
+
 test "a speed beyond the signal format is reported" with scenarios {
   with_tool(() => {
     expect run_command("--signal-format Q1.15 --load 5 --steps 500").stderr

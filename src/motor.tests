@@ -35,3 +35,19 @@ test "twice the slowness takes twice as long over the same path" (seed: u64, ste
   quick = Disturbance { load: 1.0, friction: 1.0, slowness: 50.0, seed }
   expect Disturbance { ..quick, slowness: 100.0 }.at(2 * Int(step)) == quick.at(step)
 }
+
+// Rule 7. Developers save seeds, so a change that fails this would change runs that they rely on.
+fn saved_torques(seed: u64, step: Int) -> (F64, F64) {
+  torques = Disturbance { load: 1.3, friction: 0.25, slowness: 800.0, seed }.at(step)
+  (torques.load, torques.friction)
+}
+
+test "a seed gives the torques that it always has" {
+  expect saved_torques(0, 500) == (0.44529263420953014, 0.10944018008253686)
+  expect saved_torques(1, 0) == (-0.17479685332781564, 0.03292384521944078)
+  expect saved_torques(1, 1234) == (0.11696558899230143, 0.06828336664107801)
+  expect saved_torques(7, 1234) == (-0.09464345953592818, 0.20550513475804633)
+  expect saved_torques(4294967297, 1234) == (-0.21420920368101543, 0.19690752376710183)
+  expect saved_torques(u64.max_value(), 999_999_999_999)
+    == (-1.0128866683220266, 0.17546650200825498)
+}

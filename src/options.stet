@@ -75,7 +75,7 @@ pub Targets is Shown, FromText {
 
 pub data BadOption { name: Text, problem: Text }
 
-pub fn Options.setup(self) -> Setup {
+pub fn Options.setup(self) -> Setup uses nothing {
   tuning = Tuning {
     proportional: gain("--kp", @kp, @gain_format),
     integral: gain("--ki", @ki, @gain_format),

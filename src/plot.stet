@@ -52,7 +52,7 @@ fn Panel.limits(self, recording: Recording) -> (Limits, Text)? {
   }
 }
 
-pub fn svg(recording: Recording) -> Text {
+pub fn svg(recording: Recording) -> Text uses nothing {
   var parts = List<Html>(), y = 34
   parts.push(
     "<text x='{left}' y='{y}' font-size='20' font-weight='bold'>Noisy load torture test</text>\n"

@@ -122,8 +122,8 @@ pub type Recording {
   claim flags_only_saturation(@columns, @steps_per_column, @samples, :high)
   claim flags_only_saturation(@columns, @steps_per_column, @samples, :low)
 
-// Runs the whole test.
-pub fn record(setup: Setup, max_columns: Int) -> Recording {
+// Runs the whole test. Rule 7: nothing here can reach a clock, a file or unseeded randomness.
+pub fn record(setup: Setup, max_columns: Int) -> Recording uses nothing {
   require max_columns >= 1
 
   claim identical(result.setup, setup)

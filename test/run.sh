@@ -27,6 +27,24 @@ mv out printed.svg
 expect_exit 0 "$PROGRAM" -o saved.svg
 cmp printed.svg saved.svg
 
+# The examples in README.md draw what they always have. If a change is only meant to alter how the
+# picture looks, look at these pictures and then renew their checksums. The speed errors stay.
+expect_picture() {
+  checksum=$1
+  speed_error=$2
+  shift 2
+  expect_exit 0 "$PROGRAM" "$@"
+  expect_text err "Speed error: $speed_error RMS"
+  cksum < out > checksum
+  expect_text checksum "$checksum"
+}
+
+expect_picture '2626486158 246339' 0.2231
+expect_picture '3600705881 226537' 0.25357 --kb 0 --seed 7
+expect_picture '595559541 271894' 463.68 --gain-format Q4.12 --kp 2.5 --ki raw:164 --kb 0.02 \
+  --signal-format Q16.0 --clamp 0..800 --output-range 0..1000 --target 3000,1200,2400 \
+  --inertia 0.08 --load 300 --friction 600 --slowness 1.5s --seed 3 --rate 10000 --steps 60000
+
 # A long, unstable run under a restless load still makes a small picture.
 expect_exit 0 "$PROGRAM" --steps 20000000 --inertia 0.001 --slowness 3ms -o long.svg
 expect_text err 'of 20,000,000 steps'
