@@ -75,7 +75,39 @@ pub Targets is Shown, FromText {
 
 pub data BadOption { name: Text, problem: Text }
 
+spec fn is_word_for(word: Int, number: Number, format: QFormat) -> Bool {
+  format.encode(number) returns encoded and word == encoded
+}
+
+spec fn are_limits_for(limits: Limits, range: Range, format: QFormat) -> Bool {
+  match range {
+    :around_zero(most) => is_word_for(limits.high, most, format) and limits.low == -limits.high
+    :between(low, high) =>
+      is_word_for(limits.low, low, format) and is_word_for(limits.high, high, format)
+  }
+}
+
 pub fn Options.setup(self) -> Setup uses nothing {
+  // The controller is tuned as the developer asked, with each number in its own format.
+  claim if succeeds {
+    result.tuning.gain_bits == @gain_format.fraction_bits
+      and is_word_for(result.tuning.proportional, @kp, @gain_format)
+      and is_word_for(result.tuning.integral, @ki, @gain_format)
+      and is_word_for(result.tuning.back_calculation, @kb, @gain_format)
+  }
+
+  claim if succeeds {
+    result.signal_format == @signal_format
+      and are_limits_for(result.tuning.clamp, @clamp, @signal_format)
+      and are_limits_for(result.tuning.output, @output, @signal_format)
+  }
+
+  claim if succeeds {
+    result.targets.size == @target.speeds.size and every at, target in result.targets {
+      is_word_for(target, @target.speeds[at], @signal_format)
+    }
+  }
+
   tuning = Tuning {
     proportional: gain("--kp", @kp, @gain_format),
     integral: gain("--ki", @ki, @gain_format),

@@ -43,7 +43,33 @@ test refusal {
   "--slowness 1ms"                    => "accepted"
   "--kp 0 --ki 0 --kb 0 --clamp 0 --output-range 1..1" => "accepted"
   "--signal-format Q1.15"             => "accepted"
+  "--kp -1"                           => "--kp -1 is negative"
+  "--ki raw:-1"                       => "--ki raw:-1 is negative"
+  "--clamp raw:1..raw:0"              => "--clamp raw:1..raw:0 has its low end above its high end"
 }
 
 expect Range.read(each("", "1..", "..1", "1..2..3", "a")) is none
 expect Targets.read(each("", "1,", ",1", "1 2")) is none
+
+test "the limits on the motor and the run are where NOTES.md puts them" {
+  (name, last_inside, first_outside) = each(
+    ("--inertia", "1e-12", "0.999e-12"),
+    ("--inertia", "1e12", "1.001e12"),
+    ("--rate", "1e-12", "0.999e-12"),
+    ("--rate", "1e12", "1.001e12"),
+    ("--load", "0", "-1e-300"),
+    ("--load", "1e12", "1.001e12"),
+    ("--friction", "0", "-1e-300"),
+    ("--friction", "1e12", "1.001e12"),
+    ("--steps", "1", "0"),
+    ("--steps", "1000000000000", "1000000000001"),
+  )
+
+  expect cli.parse<Options>("torture", [name, last_inside]) succeeds
+  expect cli.parse<Options>("torture", [name, first_outside]) fails _
+}
+
+test "a slowness of exactly one step is accepted at the usual rates" {
+  micros = each(1, 10, 20, 25, 40, 50, 100, 125, 200, 250, 500, 2000, 20_000, 100_000)
+  expect setup_for("--slowness {micros}us --rate {1_000_000 / micros}").disturbance.slowness == 1.0
+}

@@ -85,6 +85,18 @@ pub type Misfit = out_of_range | rounds_to_zero
 // A number that would vanish is refused, since the run would quietly leave out what it stands for.
 pub fn QFormat.encode(self, number: Number) -> Word {
   claim if succeeds { @min_word() <= result <= @max_word() }
+  claim if number is :raw(word) {
+    if @min_word() <= word <= @max_word() { succeeds and result == word } else { fails }
+  }
+
+  claim if number is :real(value) {
+    nearest = in_words(self, value).round()
+    if F64(@min_word()) <= nearest <= F64(@max_word()) and (nearest != 0.0 or value == 0.0) {
+      succeeds and F64(result) == nearest
+    } else {
+      fails
+    }
+  }
 
   match number {
     :raw(word) => @fit(word) else fail Misfit.out_of_range
