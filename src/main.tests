@@ -54,6 +54,7 @@ test "a bad option is named, and ends the run with 2" with scenarios {
     for (name, value) in [
       ("--gain-format", "Q15"),
       ("--kp", "fast"),
+      ("--ki", "1e-400"),
       ("--clamp", "1.."),
       ("--target", "1,"),
       ("--inertia", "0"),

@@ -76,6 +76,10 @@ pub Number is Shown, FromText {
   fn read(text: Str) -> Number? {
     if text.strip_prefix("raw:") is some(digits) { return :raw(try digits.to_int()) }
     value = try text.to_float()
+
+    // A float takes a number such as 1e-400 for zero, and then `encode` couldn't refuse it.
+    digits = text.lower_ascii().cut('e').0
+    if value == 0.0 and digits.bytes.any(digit => digit is '1'..='9') { return none }
     if value.is_finite() { :real(value) } else { none }
   }
 }

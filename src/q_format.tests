@@ -15,6 +15,11 @@ test "a number is a finite value or a raw word" {
   expect Number.read(each("", "fast", "raw:", "raw:0.5", "1e999", "NaN", "inf")) is none
 }
 
+test "a number that's too small for a float isn't taken for zero" {
+  expect Number.read(each("1e-400", "-0.001E-999", "0." + "0".repeat(400) + "1")) is none
+  expect Number.read(each("0", "-0.00", "0e-400", "0E15")) == :real(0.0)
+}
+
 test "a value becomes the nearest word, and a tie goes away from zero" {
   expect q15.encode(:real(0.5)) == 16384
   expect q15.encode(:real(-1.0)) == -32768
