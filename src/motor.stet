@@ -31,6 +31,12 @@ pub fn Disturbance.at(self, step: Int) -> Torques {
 pub data Motor { inertia: Positive, speed: F64 = 0.0 }
 
 pub fn Motor.advance(edit self, command: F64, torques: Torques, seconds: F64) {
+  // Friction only ever takes the rotor toward rest, from the speed that it would have without it.
+  spec unbraked = old @speed + (command - torques.load) * (seconds / (old @inertia))
+  claim if 0.0 <= torques.friction <= 1e12 and 0.0 <= seconds <= 1e12 and unbraked.abs() <= 1e55 {
+    min(unbraked, 0.0) <= @speed <= max(unbraked, 0.0)
+  }
+
   speed_per_torque = seconds / @inertia
   without_friction = @speed + (command - torques.load) * speed_per_torque
 
