@@ -140,6 +140,8 @@ pub fn record(setup: Setup, max_columns: Int) -> Recording uses nothing {
     invariant are_totals_of(totals, simulation.samples, setup.tuning.clamp)
     invariant columns.size == if step == 0 { 0 } else { (step - 1) / steps_per_column + 1 }
     invariant flags_every_saturation(columns, steps_per_column, simulation.samples)
+
+    // No flag is set without cause, on either side.
     invariant flags_only_saturation(columns, steps_per_column, simulation.samples, :high)
     invariant flags_only_saturation(columns, steps_per_column, simulation.samples, :low)
 
