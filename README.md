@@ -33,16 +33,33 @@ This is a drive that only pushes, with speeds in whole rpm, a command in PWM cou
 If the last product wouldn't fit in 64 bits, it would cross the whole clamp. The controller sees that before it multiplies, and goes straight to the clamp's edge. Firmware needs the same test at such gains.
 
 ## What's proved
-For all gains, limits and speeds that fit in 32 bits:
+**The controller,** for all gains, limits and speeds that fit in 32 bits:
 - After every step, the integrator is inside its clamp, and the command is inside the output range.
 - The controller gives exactly the results above, as if its integers had no limit. So saturation reduces the integrator by the excess times `kb`, as far as the clamp allows.
 - Back-calculation never winds the integrator further up, and does nothing while the output is in range.
 - Nothing in the controller overflows 64 bits.
 - The controller's right shifts round to the nearest integer, with a half going away from zero.
 
+**A whole run,** for any setup, from its first step to its last:
+- Each step starts where the one before it ended. The command, the integrator and the saturation that it reports are those of "One step", so all of the above holds for them.
+- The controller reads the motor's speed rounded to the nearest word, or full scale if that word is beyond the signal format.
+- The motor is moved by the command and the torques that are reported, for one step's time. Each step gets the target for its share of the run, and the torques for its own number.
+- Friction never reverses the rotor or speeds it up. This assumes a friction from 0 to 1e12 and a speed under 1e55, and it's only tested that a run stays within those.
+- The counts of steps that saturated, ended at the clamp or read a clipped speed are exact.
+- The stretches of steps that are chosen for marking cover every saturated step, on its own side. They cover another step only if it shares a column with such a step. This proof stops before the stretches become pixels.
+
+**The options:** if they're accepted, each gain, limit and target is the word that was given, or the one nearest to its value, in its own format. A number is never turned into a word if its format can't hold it, or if it isn't zero but would round to zero. This proof starts after the text has been read as a float or an integer.
+
+The proofs about a run and the options cover the calls that return. Only the controller is proved never to panic.
+
 ## What's only tested
-- Reading the options, and rounding them to words. Their ranges are checked at run time.
-- The motor, that it gets the controller's command, and that the load and the friction are smooth and within their strengths.
-- That the picture shows each step's values, and marks each saturated step. Joining marked columns into bars is proved to lose none and add none, but the rest is tested by reading the SVG back.
-- The summary's figures.
-- That the same options and seed give the same bytes.
+- Reading the command line, that valid options are accepted, and that the motor's options, the seed, the rate and the length reach the run.
+- The motor's equation, and turning a word into the value that the motor and the picture get.
+- That the load and the friction are smooth and within their strengths, and how far apart their peaks are.
+- The picture, by reading the SVG back: each step's values and each column's extremes, the marks' place, size and color, the dashed limits, the time axis, the legends, and that columns are shared only above 5,000 steps.
+- The summary's wording, its range for the integrator and its speed error.
+- That the same options and seed give the same bytes. The tests keep some seeds' torques, and checksums of the three pictures above, so they notice a change that alters those runs. The compiler also checks that setting up, running and drawing use no clock, file or unseeded randomness.
+
+## What's checked at run time
+- The options' ranges, on every run. A bad one ends it with exit code 2.
+- Any index, sum or conversion outside the controller that the compiler couldn't prove safe. A failure would stop the program with exit code 101.
