@@ -73,3 +73,8 @@ test "a slowness of exactly one step is accepted at the usual rates" {
   micros = each(1, 10, 20, 25, 40, 50, 100, 125, 200, 250, 500, 2000, 20_000, 100_000)
   expect setup_for("--slowness {micros}us --rate {1_000_000 / micros}").disturbance.slowness == 1.0
 }
+
+test "a range with three dots isn't run with a fraction as its high end" {
+  option = each("--output-range", "--clamp")
+  expect cli.parse<Options>("torture", [option, each("0...1000", "-1...1", "-0.5...1")]) fails _
+}
