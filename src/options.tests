@@ -78,3 +78,32 @@ test "a range with three dots isn't run with a fraction as its high end" {
   option = each("--output-range", "--clamp")
   expect cli.parse<Options>("torture", [option, each("0...1000", "-1...1", "-0.5...1")]) fails _
 }
+
+// The ways to write a number, including those with a dot at one end.
+type Spelling = whole | fraction | leading_dot | trailing_dot | exponent | raw
+
+fn Spelling.of(self, digits: i8) -> Text {
+  match self {
+    :whole => "{digits}"
+    :fraction => "{digits}.5"
+    :leading_dot => ".{Int(digits).abs()}"
+    :trailing_dot => "{digits}."
+    :exponent => "{digits}e-2"
+    :raw => "raw:{digits}"
+  }
+}
+
+test "a range has the two numbers that were written, or else is refused" (a: i8, b: i8) {
+  low = each(Spelling.all).of(a)
+  high = each(Spelling.all).of(b)
+  dots = each(2..=4)
+  range = Range.read(low + ".".repeat(dots) + high)
+
+  is_plain = dots == 2 and not low.ends_with(".") and not high.starts_with(".")
+  if is_plain { expect range is not none }
+  if range is some(accepted) {
+    expect accepted is :between(least, most)
+      and Number.read(low) == least
+      and Number.read(high) == most
+  }
+}
