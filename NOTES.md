@@ -17,6 +17,7 @@
 ## Other rules
 - A gain can't be negative, since that would turn the loop or its anti-windup around.
 - A number that its format can't hold is refused, and so is one that isn't zero but would round to zero.
+- A range with three dots in a row is refused, since `0...5` could end at 5 or at 0.5.
 - The clamp and the output range are rounded to the nearest word too, and the rules hold for those words.
 - A command that lands exactly on its limit has no excess, so it doesn't count as saturated.
 - The motor starts at rest. The integrator starts at zero, or at the nearest edge of a clamp that leaves zero out.

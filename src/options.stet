@@ -52,6 +52,8 @@ pub Range is Shown, FromText {
   }
 
   fn read(text: Str) -> Range? {
+    // A number may begin or end with a dot, so 0...5 could end at 5 or at 0.5.
+    if text.contains("...") { return none }
     match text.cut_text("..") {
       (most, none) => :around_zero(try Number.read(most))
       (low, some(high)) => :between(try Number.read(low), try Number.read(high))
