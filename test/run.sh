@@ -50,6 +50,14 @@ expect_exit 0 "$PROGRAM" --steps 20000000 --inertia 0.001 --slowness 3ms -o long
 expect_text err 'of 20,000,000 steps'
 [ "$(wc -c < long.svg)" -lt 2000000 ]
 
+# A picture that can't be saved is reported before the run, which here would take days.
+expect_refused_at_once() {
+  expect_exit 1 timeout 20 "$PROGRAM" --steps 1000000000000 -o "$1"
+  expect_text err "$1"
+}
+
+expect_refused_at_once missing/run.svg
+
 # The largest gains and limits that a word can hold.
 most=raw:2147483647
 for format in Q32.0 Q1.31; do
