@@ -1,5 +1,5 @@
 // These tests run the real main on a simulated machine.
-import server/scenarios { CommandResult, read_file, run_command }
+import server/scenarios { CommandResult, main_host, read_file, run_command, write_file }
 
 fn with_tool(scene: fn()) { scenarios.run(main, autostart: false, scene) }
 
@@ -105,5 +105,25 @@ test "a picture that can't be saved ends the run with 1" with scenarios {
   with_tool(() => {
     result = run_command("--steps 5 -o missing/run.svg")
     expect result.exit_code == 1 and result.stderr.contains("no such file or folder")
+  })
+}
+
+// The longest run takes days, so this ends in time only if the run never starts.
+test "whatever keeps the picture from being saved, no time is spent on the run" with scenarios {
+  (path, reason) = each(
+    ("missing/run.svg", "no such file or folder"),
+    ("pictures", "it's a folder"),
+    ("notes.txt/run.svg", "it isn't a folder"),
+    ("locked.svg", "access is denied"),
+  )
+
+  with_tool(() => {
+    for name in ["pictures/old.svg", "notes.txt", "locked.svg"] { write_file(name, "old") }
+    main_host().edit_disk(disk => { disk.denied = ["locked.svg"] })
+
+    result = run_command("--steps 1000000000000 -o {path}")
+    expect result.exit_code == 1 and result.stdout == ""
+    expect result.stderr == "torture: \"{path}\": {reason}\n"
+    expect read_file("locked.svg") == "old"
   })
 }
