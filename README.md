@@ -14,7 +14,7 @@ This is a drive that only pushes, with speeds in whole rpm, a command in PWM cou
       --inertia 0.08 --load 300 --friction 600 --slowness 1.5s --seed 3 \
       --rate 10000 --steps 60000 -o tmp/drive.svg
 
-`--help` lists the options and their defaults. A summary goes to standard error. The exit code is 2 for a bad option, and 1 if the picture can't be written.
+`--help` lists the options and their defaults. A summary goes to standard error. The exit code is 2 for a bad option, and 1 if the picture can't be written. `--out` is tried before the run starts, unless it's a pipe, so a wrong name costs no time.
 
 - **Formats.** Qm.n has m bits before the point, counting the sign, and at most 32 bits in all. So 16-bit "Q15" is `Q1.15`.
 - **Numbers.** Write a value, which is rounded to the nearest word, or the word itself, as in `raw:164`.

@@ -25,6 +25,10 @@ fn main() -> u8 {
     return io.report(2, "torture: {system.unquoted_line("{bad.name} {bad.problem}")}")
   }
 
+  if command.out is some(out) {
+    check_can_save(out.path()) catch e { return io.report(1, "torture: {e}") }
+  }
+
   run = recording.record(setup, max_columns)
   picture = plot.svg(run)
   io.save_or_print(command.out?.path(), add => add(picture)) catch e {
@@ -33,4 +37,14 @@ fn main() -> u8 {
 
   io.print_error((summary.settings(setup) + summary.findings(run)).join("\n"))
   0
+}
+
+type Abandoned {}
+
+// A run can take hours, so this begins a save beforehand and abandons it, which changes nothing.
+// Keeping the save open through the run would leave its temporary file behind at Ctrl-C.
+fn check_can_save(path: Path) {
+  // A pipe's reader would take the abandoned save for the end of the picture.
+  if io.stat(path)?.kind == :pipe { return }
+  io.save_or_print(path, _ => fail Abandoned {}) catch Abandoned(_) {}
 }

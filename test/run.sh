@@ -51,12 +51,26 @@ expect_text err 'of 20,000,000 steps'
 [ "$(wc -c < long.svg)" -lt 2000000 ]
 
 # A picture that can't be saved is reported before the run, which here would take days.
-expect_refused_at_once() {
-  expect_exit 1 timeout 20 "$PROGRAM" --steps 1000000000000 -o "$1"
-  expect_text err "$1"
-}
+expect_exit 1 timeout 20 "$PROGRAM" --steps 1000000000000 -o missing/run.svg
+expect_text err 'no such file or folder'
 
-expect_refused_at_once missing/run.svg
+# A run that's stopped leaves an old picture as it was, and nothing beside it.
+mkdir stopped
+cp saved.svg stopped/old.svg
+for name in old.svg new.svg; do
+  expect_exit 124 timeout 1 "$PROGRAM" --steps 1000000000000 -o stopped/$name
+done
+cmp saved.svg stopped/old.svg
+[ "$(ls -A stopped)" = old.svg ]
+
+# A named pipe, and standard output by its name, get the whole picture once.
+mkfifo pipe
+timeout 20 cat pipe > piped.svg &
+expect_exit 0 timeout 20 "$PROGRAM" -o pipe
+wait
+cmp saved.svg piped.svg
+expect_exit 0 "$PROGRAM" -o /dev/stdout
+cmp saved.svg out
 
 # The largest gains and limits that a word can hold.
 most=raw:2147483647
