@@ -203,6 +203,23 @@ test "each trace is in its own panel, right across it, in the color of its name"
   expect points.all(point => top < point.y < bottom)
 }
 
+fn opacity(element: Str) -> F64 {
+  if element.contains("stroke-opacity") {
+    number(attribute(element, "stroke-opacity"))
+  } else {
+    1.0
+  }
+}
+
+test "the target can be seen where a chattering speed fills the panel around it" {
+  picture = svg(record(Setup { ..calm_setup(), inertia: 0.001, steps: 4000 }, 4000))
+  expect read_trace(picture, "speed").count(point => point.y > 0.6) > 1000
+  expect read_trace(picture, "speed").count(point => point.y < 0.4) > 1000
+
+  on_top = elements(panel_titled(picture, "Speed"), "class=").last() else panic("it's blank")
+  expect attribute(on_top, "class") == "target" or opacity(on_top) < 1.0
+}
+
 test "the panels run down the page without overlapping" {
   picture = svg(record(drive_setup(1), each(7, 600)))
   var above = 0.0
