@@ -220,6 +220,28 @@ test "the target can be seen where a chattering speed fills the panel around it"
   expect attribute(on_top, "class") == "target" or opacity(on_top) < 1.0
 }
 
+// The red, green or blue of a spot on a white page that all of these traces pass through.
+fn painted(traces: [Text], channel: Int) -> F64 {
+  var level = 255.0
+  for element in traces {
+    digits = attribute(element, "stroke")[1 + 2 * channel..3 + 2 * channel].parse_digits(16)
+    level += opacity(element) * (F64(digits else panic("it isn't a color")) - level)
+  }
+
+  level
+}
+
+test "every trace changes the color of a spot, even if the others in its panel cover it" {
+  panel = each(Panel.all)
+  traces = elements(panel_titled(svg(record(drive_setup(1), 7)), panel.title), "stroke-width")
+  expect traces.size == panel.signals().size
+  for element in traces {
+    others = traces.filter(other => other != element)
+    change = [0, 1, 2].map(channel => (painted(traces, channel) - painted(others, channel)).abs())
+    expect change.any(levels => levels >= 40.0)
+  }
+}
+
 test "the panels run down the page without overlapping" {
   picture = svg(record(drive_setup(1), each(7, 600)))
   var above = 0.0
