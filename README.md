@@ -56,7 +56,7 @@ The proofs about a run and the options cover the calls that return. Only the con
 - Reading the command line, that valid options are accepted, and that the motor's options, the seed, the rate and the length reach the run.
 - The motor's equation, and turning a word into the value that the motor and the picture get.
 - That the load and the friction are smooth and within their strengths, and how far apart their peaks are.
-- The picture, by reading the SVG back: each step's values and each column's extremes, the marks' place, size and color, the dashed limits, the time axis, the legends, and that columns are shared only above 5,000 steps.
+- The picture, by reading the SVG back: each step's values and each column's extremes, the marks' place, size and color, the dashed limits, the time axis, the legends, that no trace hides another, and that columns are shared only above 5,000 steps.
 - The summary's wording, its range for the integrator and its speed error.
 - That the same options and seed give the same bytes. The tests keep some seeds' torques, and checksums of the three pictures above, so they notice a change that alters those runs. The compiler also checks that setting up, running and drawing use no clock, file or unseeded randomness.
 

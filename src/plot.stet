@@ -21,9 +21,10 @@ table Panel  | title: Str   | height: Int {
   load       | "Load"       | 140
 }
 
+// Each is drawn over those before it in its panel.
 table Signal | panel: Panel | label: Str          | color: Str {
-  target     | :speed       | "target"            | "#8a94a3"
   speed      | :speed       | "actual"            | "#14509e"
+  target     | :speed       | "target"            | "#111827"
   command    | :command     | "sent to the motor" | "#1f2937"
   integrator | :integrator  | "after the step"    | "#0b7a55"
   load       | :load        | "load torque"       | "#7b3fb0"
@@ -137,10 +138,13 @@ fn draw_panel(recording: Recording, panel: Panel, top: Int) -> Html {
     )
   }
 
-  for signal in panel.signals() {
+  // A fast signal fills a solid band, so each trace lets those under it show through. Its
+  // width doesn't scale, since Chromium builds a line thinner than a pixel up to a solid color.
+  for layer, signal in panel.signals() {
+    opacity = if layer == 0 { 1.0 } else { 0.7 }
     legend.push("<tspan dx='16' fill='{signal.color}'>━ {signal.label}</tspan>")
     parts.push("""
-      <path class='{signal.name}' fill='none' stroke='{signal.color}' stroke-width='1.4' stroke-linejoin='round' d='{trace(recording, signal, axis)}'/>
+      <path class='{signal.name}' fill='none' stroke='{signal.color}' opacity='{opacity}' stroke-width='1.4' vector-effect='non-scaling-stroke' stroke-linejoin='round' d='{trace(recording, signal, axis)}'/>
 
       """)
   }

@@ -203,13 +203,7 @@ test "each trace is in its own panel, right across it, in the color of its name"
   expect points.all(point => top < point.y < bottom)
 }
 
-fn opacity(element: Str) -> F64 {
-  if element.contains("stroke-opacity") {
-    number(attribute(element, "stroke-opacity"))
-  } else {
-    1.0
-  }
-}
+fn opacity(element: Str) -> F64 { number(attribute(element, "opacity")) }
 
 test "the target can be seen where a chattering speed fills the panel around it" {
   picture = svg(record(Setup { ..calm_setup(), inertia: 0.001, steps: 4000 }, 4000))

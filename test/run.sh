@@ -39,9 +39,9 @@ expect_picture() {
   expect_text checksum "$checksum"
 }
 
-expect_picture '2626486158 246339' 0.2231
-expect_picture '3600705881 226537' 0.25357 --kb 0 --seed 7
-expect_picture '595559541 271894' 463.68 --gain-format Q4.12 --kp 2.5 --ki raw:164 --kb 0.02 \
+expect_picture '1729579644 246625' 0.2231
+expect_picture '1954142284 226823' 0.25357 --kb 0 --seed 7
+expect_picture '1394171362 272180' 463.68 --gain-format Q4.12 --kp 2.5 --ki raw:164 --kb 0.02 \
   --signal-format Q16.0 --clamp 0..800 --output-range 0..1000 --target 3000,1200,2400 \
   --inertia 0.08 --load 300 --friction 600 --slowness 1.5s --seed 3 --rate 10000 --steps 60000
 
