@@ -55,7 +55,7 @@ test "a runaway speed reads as full scale, so the loop still pushes against it" 
   }
 }
 
-test "the speed stays finite in the harshest setup" {
+test "even the harshest and longest run stays within what the proof about friction assumes" {
   widest = Limits { low: -(1 << 31), high: (1 << 31) - 1 }
   samples = all_samples(Setup {
     ..calm_setup(),
@@ -66,6 +66,12 @@ test "the speed stays finite in the harshest setup" {
   })
 
   expect samples.all(sample => sample.speed.is_finite())
+
+  // At the most that any of these steps changes the speed, 10^12 of them end below 1e55.
+  for step in 1..samples.size {
+    expect (samples[step].speed - samples[step - 1].speed).abs() * 1e12 < 1e55
+    expect 0.0 <= samples[step].torques.friction <= 1e12
+  }
 }
 
 // Its words run from -8 to 7, in steps of 0.25.
