@@ -110,6 +110,16 @@ pub fn Options.setup(self) -> Setup uses nothing {
     }
   }
 
+  // The motor, its disturbances and the run's length are the ones that were given.
+  claim if succeeds {
+    identical(result.inertia, @inertia)
+      and identical(result.disturbance.load, @load)
+      and identical(result.disturbance.friction, @friction)
+      and result.disturbance.seed == @seed
+      and identical(result.rate, @rate)
+      and result.steps == @steps
+  }
+
   tuning = Tuning {
     proportional: gain("--kp", @kp, @gain_format),
     integral: gain("--ki", @ki, @gain_format),
