@@ -48,7 +48,7 @@ If the last product wouldn't fit in 64 bits, it would cross the whole clamp. The
 - The counts of steps that saturated, ended at the clamp or read a clipped speed are exact.
 - The stretches of steps that are chosen for marking cover every saturated step, on its own side. They cover another step only if it shares a column with such a step. This proof stops before the stretches become pixels.
 
-**The options:** if they're accepted, each gain, limit and target is the word that was given, or the one nearest to its value, in its own format. A number is never turned into a word if its format can't hold it, or if it isn't zero but would round to zero. The inertia, the strengths, the seed, the rate and the length are passed on unchanged. This proof starts after the text has been read as a float or an integer.
+**The options:** if they're accepted, each gain, limit and target is the word that was given, or the one nearest to its value, in its own format. A number is never turned into a word if its format can't hold it, or if it isn't zero but would round to zero. The inertia, the strengths, the seed, the rate and the length are passed on unchanged. These proofs start after the text has been split up and read as numbers.
 
 The proofs about a run and the options cover the calls that return. Only the controller is proved never to panic.
 
@@ -57,7 +57,7 @@ The proofs about a run and the options cover the calls that return. Only the con
 - The motor's equation, and turning a word into the value that the motor and the picture get.
 - That the load and the friction are smooth and within their strengths, and how far apart their peaks are.
 - The picture, by reading the SVG back: each step's values and each column's extremes, the marks' place, size and color, the dashed limits, the time axis, the legends, that no trace hides another, and that columns are shared only above 5,000 steps.
-- The summary's wording, its range for the integrator and its speed error.
+- The summary's wording, that it prints each count in its place, its range for the integrator and its speed error.
 - That the same options and seed give the same bytes. The tests keep some seeds' torques, and checksums of the three pictures above, so they notice a change that alters those runs. The compiler also checks that setting up, running and drawing use no clock, file or unseeded randomness.
 
 ## What's checked at run time
