@@ -1,12 +1,7 @@
 # Notes
 
 ## Open questions about the spec
-- **What if back-calculation would take the integrator out of its clamp?** Both rules can't hold then. The clamp wins, and the integrator stops at its edge.
-- **In what order does a step work?** It integrates and clamps, forms the output, and then back-calculates and clamps again. Firmware that adds both terms before a single clamp gives other numbers while its integrator is at the clamp.
-- **Is the Q format only for the gains?** The gains have one format, and the speeds, the command and the integrator have another. They may be the same.
-- **Should a limit be rounded inward?** It goes to the nearest word, so `--output-range 0.97` in Q4.4 lets the command reach 1. Rounding inward would keep to the number as written, but would change saved runs, including the default one.
-- **How slow does a disturbance have to be to count as smooth?** Any `--slowness` of a step or more is accepted. One step can move the load by about 8 times `--load` over the slowness in steps, so at a few steps it's plain noise.
-- **Should every run reach the full `--load`?** It's only a bound. In a run five times as long as `--slowness`, the load's peak is typically 85% of it, and for some seeds 60%.
+None.
 
 ## Rules that must always hold
 1. After every step, the integrator is inside its clamp.
@@ -16,21 +11,40 @@
 5. Every right shift rounds half away from zero.
 6. Every step where the output saturated is marked in the picture.
 7. The same inputs and seed give the same traces, in later versions too, since developers save their seeds.
+8. A report passes exactly when no figure fails, on any target of any seed. Every step counts, however long the run.
+9. A seed gives the same figures alone as among others, and a report's picture is byte for byte that of a plain run of the worst seed.
 
 ## Other rules
+- If back-calculation would take the integrator out of its clamp, the clamp wins, and the integrator stops at its edge.
+- A step integrates and clamps, forms the output, and then back-calculates and clamps again. Firmware that adds both terms before a single clamp gives other numbers while its integrator is at the clamp.
+- The gains have one Q format, and the speeds, the command and the integrator have another. They may be the same.
 - A gain can't be negative, since that would turn the loop or its anti-windup around.
 - A number that its format can't hold is refused, and so is one that isn't zero but would round to zero.
 - A range with three dots in a row is refused, since `0...5` could end at 5 or at 0.5.
 - A value is read as a float before it becomes a word, so digits after about the sixteenth can't break a tie.
-- The clamp and the output range are rounded to the nearest word too, and the rules hold for those words.
+- The clamp and the output range are rounded to the nearest word too, and not inward, and the rules hold for those words. So `--output-range 0.97` in Q4.4 lets the command reach 1.
 - A command that lands exactly on its limit has no excess, so it doesn't count as saturated.
 - The motor starts at rest. The integrator starts at zero, or at the nearest edge of a clamp that leaves zero out.
-- The targets are held in turn, each for an equal share of the run. With more targets than steps, some are skipped. Every comma starts a new target, so `3,000` is 3 and then 0.
+- The targets are held in turn, each for an equal share of the run. With more targets than steps, a plain run skips some, and a report is refused. Every comma starts a new target, so `3,000` is 3 and then 0.
 - The controller reads the speed rounded to the signal format. A speed beyond that format reads as full scale, and the summary says on how many steps.
 - The load wanders between minus and plus `--load`, and a positive load pulls backward. The friction wanders between zero and `--friction`. It can stop and hold the rotor, but never reverses it.
+- `--load` is only a bound. In a run five times as long as `--slowness`, the load's peak is typically 85% of it, and for some seeds 60%.
 - The load's and the friction's peaks come about every 0.7 times `--slowness`, counting the small ones, and their full swings about every 1.3 times.
-- `--slowness` has to be at least one step. The inertia and the rate are from 1e-12 to 1e12, the load and the friction at most 1e12, and a run at most 10^12 steps, which keeps the floating-point motor and the noise finite.
+- Any `--slowness` of a step or more is accepted. One step can move the load by about 8 times `--load` over the slowness in steps, so at a few steps it's plain noise.
+- The inertia and the rate are from 1e-12 to 1e12, the load and the friction at most 1e12, and a run at most 10^12 steps, which keeps the floating-point motor and the noise finite.
 - The summary rounds the limits and the integrator to five significant digits, or to a whole number if that has more.
 - An option that's given twice takes its last value.
 - The summary's speed error is over the whole run, so it includes the climbs to each new target.
 - A clamp or an output limit isn't drawn if it's more than four times as far from zero as its signal ever gets.
+
+### Reports
+- `--band`, `--seeds` and the three `--max-` limits are refused without `--report`, and `--report` is refused without `--band`.
+- The band and the limits on overshoot and held error are numbers in the signal format, and can't be negative.
+- `--seeds` is from 1 to 1,000,000, and is refused if it would count past the largest seed.
+- `--max-settling` is written as `--slowness` is, in whole microseconds, and may be zero. It goes to the nearest step, with a half going up. The rate counts as the decimal that the summary prints, so 45s at 0.7 Hz is exactly 31.5 steps, and becomes 32.
+- Each target has an overshoot, a settling time, a held error and a count of clipped steps, from the speeds that the controller read in its share. A target that repeats the one before it has its own share and figures.
+- A figure fails if it's above its limit, in words or steps, so one that prints the same as its limit can still fail. `never` and any clipped step always fail.
+- The worst seed has the most failed figures, over all targets. Ties go to the largest held error on any target, and then to the lowest seed.
+- Each line of a report has a figure's worst value over all seeds, and the lowest seed that had it.
+- A report exits with 0 for a pass and 3 for a fail, or with 1 if it or the picture can't be written. If one of those two is lost, the other and the summary are still written.
+- Memory doesn't grow with the steps or the seeds.
