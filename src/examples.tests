@@ -1,5 +1,6 @@
 // What several modules' tests start from.
 import ./controller { Limits, Tuning }
+import ./fixed { Word }
 import ./motor { Disturbance }
 import ./q_format { QFormat }
 import ./simulation { Sample, Setup, Simulation }
@@ -61,4 +62,29 @@ pub fn all_samples(setup: Setup) -> List<Sample> {
   var simulation = Simulation(setup), samples = List<Sample>()
   while simulation.step() is some(sample) { samples.push(sample) }
   samples
+}
+
+pub type CoarseTarget = Word where -8 <= it <= 7
+pub type CoarseTargets = List<CoarseTarget> where 1 <= it.size <= 4
+pub type SpareSteps = Int where 0 <= it <= 30
+
+// A short, rough run in Q4.0. With so few words, readings often tie, meet their target or clip.
+pub fn coarse_setup(seed: u64, targets: CoarseTargets, spare_steps: SpareSteps) -> Setup {
+  Setup {
+    tuning: Tuning {
+      proportional: 3,
+      integral: 1,
+      back_calculation: 1,
+      gain_bits: 2,
+      clamp: Limits { low: -3, high: 3 },
+      output: Limits { low: -6, high: 6 },
+    },
+    gain_format: QFormat { integer_bits: 4, fraction_bits: 2 },
+    signal_format: QFormat { integer_bits: 4, fraction_bits: 0 },
+    targets: targets.map(target => Word(target)),
+    inertia: 1.0,
+    disturbance: Disturbance { load: 4.0, friction: 0.5, slowness: 7.0, seed },
+    rate: 1.0,
+    steps: targets.size + spare_steps,
+  }
 }
