@@ -1,6 +1,7 @@
 // A report's rules, written slowly and plainly, for tests to compare the program with.
 import ./examples { all_samples }
-import ./figures { Figures, Value }
+import ./figures { Figure, Figures, Value }
+import ./report { Criteria, Finding }
 import ./simulation { Sample, Setup }
 
 pub fn figures_for(setup: Setup, band: Int) -> List<Figures> {
@@ -41,3 +42,58 @@ fn share_figures(share: [Sample], band: Int) -> Figures {
 }
 
 fn largest(values: [Int]) -> Int { values.max() else panic("there's always a value") }
+
+pub data Verdict { findings: List<Finding>, failed_seeds: Int, worst_seed: u64 }
+
+data Run { seed: u64, targets: List<Figures> }
+
+pub fn verdict_for(setup: Setup, criteria: Criteria) -> Verdict {
+  var runs = List<Run>()
+  for count in 0..criteria.seeds {
+    var alone = copy setup
+    alone.disturbance.seed += u64(count)
+    runs.push(Run { seed: alone.disturbance.seed, targets: figures_for(alone, criteria.band) })
+  }
+
+  var findings = List<Finding>()
+  for target in 0..setup.targets.size {
+    for figure in [Figure.overshoot, :settling, :held_error, :clipped_steps] {
+      worst = runs.sorted_by(run => (-rank(run.targets[target], figure), run.seed))[0]
+      value = worst.targets[target].value(figure)
+      findings.push(Finding { target, figure, value, seed: worst.seed })
+    }
+  }
+
+  worst_first = runs.sorted_by(
+    run => (
+      -failures(run, criteria),
+      -largest(run.targets.map(figures => Int(figures.held_error))),
+      run.seed,
+    )
+  )
+  failed_seeds = runs.count(run => failures(run, criteria) > 0)
+  Verdict { findings, failed_seeds, worst_seed: worst_first[0].seed }
+}
+
+const endless = 1 << 60
+
+fn rank(figures: Figures, figure: Figure) -> Int {
+  match figure {
+    :overshoot => figures.overshoot
+    :settling => if figures.settling is :measured(steps) { steps } else { endless }
+    :held_error => figures.held_error
+    :clipped_steps => figures.clipped_steps
+  }
+}
+
+fn failures(run: Run, criteria: Criteria) -> Int {
+  run.targets.sum(
+    figures => [
+      criteria.max_overshoot is some(most) and figures.overshoot > most,
+      figures.settling == :unsettled
+        or (criteria.max_settling is some(most) and rank(figures, :settling) > most),
+      criteria.max_held_error is some(most) and figures.held_error > most,
+      figures.clipped_steps > 0,
+    ].count(has_failed => has_failed)
+  )
+}

@@ -22,6 +22,10 @@ pub data Setup {
 
 pub fn Setup.seconds(self) -> F64 { F64(@steps) / @rate }
 
+pub fn Setup.with_seed(self, seed: u64) -> Setup {
+  Setup { ..self, disturbance: Disturbance { ..@disturbance, seed } }
+}
+
 // The speed as the controller sees it. `is_clipped` says that it was outside the signal format.
 pub data Reading { word: Word, is_clipped: Bool }
 
