@@ -1,9 +1,10 @@
-// The command line, and how it becomes a setup in fixed point.
+// The command line, and how it becomes a setup and a report's criteria in fixed point.
 import cli
-import ./controller { Gain, Limits, Tuning }
+import ./controller { Limits, Tuning }
 import ./fixed { Word }
 import ./motor { Disturbance, Positive, Strength }
 import ./q_format { Number, QFormat }
+import ./report { Criteria, Seeds }
 import ./simulation { Setup, Steps }
 
 const q16_16 = QFormat { integer_bits: 16, fraction_bits: 16 }
@@ -37,6 +38,21 @@ pub Options is cli.Cli {
   output as "--output-range RANGE",
   target as "--target NUMBERS",
   rate as "--rate HZ"
+}
+
+pub data ReportOptions {
+  report: Bool,  // print a verdict in place of the picture, and exit with 3 if it's a fail
+  band: Number?,  // how near its target the speed counts as settled, which --report needs
+  seeds: Seeds?,  // how many seeds to report on, counting up from --seed, or else just that one
+  max_overshoot: Number?,  // the most overshoot that passes
+  max_held_error: Number?,  // the most error that passes in the second half of a target's share
+  max_settling: Duration?,  // the longest settling time that passes
+}
+
+pub ReportOptions is cli.Cli {
+  band as "--band NUMBER",
+  max_overshoot as "--max-overshoot NUMBER",
+  max_held_error as "--max-held-error NUMBER"
 }
 
 pub type Range = around_zero(Number) | between(Number, Number)
@@ -121,9 +137,9 @@ pub fn Options.setup(self) -> Setup uses nothing {
   }
 
   tuning = Tuning {
-    proportional: gain("--kp", @kp, @gain_format),
-    integral: gain("--ki", @ki, @gain_format),
-    back_calculation: gain("--kb", @kb, @gain_format),
+    proportional: nonnegative_word("--kp", @kp, @gain_format),
+    integral: nonnegative_word("--ki", @ki, @gain_format),
+    back_calculation: nonnegative_word("--kb", @kb, @gain_format),
     gain_bits: @gain_format.fraction_bits,
     clamp: limits("--clamp", @clamp, @signal_format),
     output: limits("--output-range", @output, @signal_format),
@@ -146,6 +162,60 @@ pub fn Options.setup(self) -> Setup uses nothing {
   }
 }
 
+// Returns none for a plain run.
+pub fn ReportOptions.criteria(self, setup: Setup) -> Criteria? uses nothing {
+  if not @report {
+    if @first_given() is some(name) { fail BadOption { name, problem: "needs --report" } }
+    return none
+  }
+
+  band = @band else fail BadOption { name: "--report", problem: "needs --band" }
+  seeds = @seeds else 1
+  first_seed = setup.disturbance.seed
+  if first_seed > u64.max_value() - u64(seeds - 1) {
+    problem = "{seeds} from {first_seed} would pass the largest seed, {u64.max_value()}"
+    fail BadOption { name: "--seeds", problem }
+  }
+
+  if setup.targets.size > setup.steps {
+    problem = "has {setup.targets.size} targets, and a report needs a step for each"
+    fail BadOption { name: "--target", problem }
+  }
+
+  format = setup.signal_format
+  Criteria {
+    band: nonnegative_word("--band", band, format),
+    seeds,
+    max_overshoot: @max_overshoot.map(most => nonnegative_word("--max-overshoot", most, format)),
+    max_settling: @max_settling.map(most => settling_steps(most, setup)),
+    max_held_error: @max_held_error.map(most => nonnegative_word("--max-held-error", most, format)),
+  }
+}
+
+fn ReportOptions.first_given(self) -> Text? {
+  if @band is not none { return "--band" }
+  if @seeds is not none { return "--seeds" }
+  if @max_overshoot is not none { return "--max-overshoot" }
+  if @max_held_error is not none { return "--max-held-error" }
+  if @max_settling is not none { return "--max-settling" }
+  none
+}
+
+// The nearest step, with a half going up. This is in decimal, since floats miss some halves: they
+// make 45 s at 0.7 Hz just under 31.5 steps.
+fn settling_steps(time: Duration, setup: Setup) -> Size {
+  require time >= 0s  // The command line has no way to write a negative time.
+
+  (digits, exponent) = setup.rate.decimal_digits() else panic("a rate is finite")
+  var numerator = i128(time.micros()) * digits, denominator = i128(1_000_000)
+  for _ in 0..max(exponent, 0) { numerator *= 10 }
+  for _ in 0..max(-exponent, 0) { denominator *= 10 }
+  nearest = (2 * numerator + denominator) / (2 * denominator)
+
+  // No settling time is longer than the run, so a longer limit passes the same ones.
+  Int(min(nearest, i128(setup.steps)))
+}
+
 fn word(name: Str, number: Number, format: QFormat) -> Word {
   format.encode(number) catch misfit {
     low = format.value(format.min_word())
@@ -159,8 +229,10 @@ fn word(name: Str, number: Number, format: QFormat) -> Word {
   }
 }
 
-fn gain(name: Str, number: Number, format: QFormat) -> Gain {
-  Gain.of(word(name, number, format)) else fail BadOption { name, problem: "{number} is negative" }
+fn nonnegative_word(name: Str, number: Number, format: QFormat) -> Word {
+  encoded = word(name, number, format)
+  if encoded < 0 { fail BadOption { name, problem: "{number} is negative" } }
+  encoded
 }
 
 fn limits(name: Str, range: Range, format: QFormat) -> Limits {

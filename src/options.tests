@@ -107,3 +107,87 @@ test "a range has the two numbers that were written, or else is refused" (a: i8,
       and Number.read(high) == most
   }
 }
+
+fn criteria_for(run: Str, report: Str) -> Criteria? {
+  cli.parse<ReportOptions>("torture", report.words().list()).criteria(setup_for(run))
+}
+
+test "each of a report's options reaches its own place, in words of the signal format or steps" {
+  expect criteria_for("", "") is none
+  expect criteria_for("", "--report --band 0.5") == Criteria { band: 32768, seeds: 1 }
+  expect criteria_for(
+    "--signal-format Q12.4 --rate 16000",
+    "--report --band 2 --seeds 7 --max-overshoot raw:5 --max-held-error 0.53 --max-settling 10ms",
+  ) == Criteria { band: 32, seeds: 7, max_overshoot: 5, max_settling: 160, max_held_error: 8 }
+}
+
+fn report_refusal(run: Str, report: Str) -> Text {
+  _ = criteria_for(run, report) catch BadOption(bad) { return "{bad.name} {bad.problem}" }
+  "accepted"
+}
+
+test "a report's options are refused without it, even at their defaults" {
+  (name, value) = each(
+    ("--band", "0"),
+    ("--seeds", "1"),
+    ("--max-overshoot", "0"),
+    ("--max-held-error", "0"),
+    ("--max-settling", "0"),
+  )
+
+  expect report_refusal("", "{name} {value}") == "{name} needs --report"
+  expect report_refusal("", "--report --band 1 {name} {value}") == "accepted"
+}
+
+test "a report's numbers follow the usual rules, and can't be negative" {
+  name = each("--band", "--max-overshoot", "--max-held-error")
+  (number, problem) = each(
+    ("-1", "is negative"),
+    ("raw:-1", "is negative"),
+    ("8", "doesn't fit in Q4.4, which holds -8 to 7.9375"),
+    ("0.01", "rounds to 0 in Q4.4, whose step is 0.0625"),
+  )
+
+  expect report_refusal("--signal-format Q4.4", "--report --band 1 {name} {number}")
+    == "{name} {number} {problem}"
+}
+
+test "a report needs a band, a step for each target, and seeds that exist" {
+  expect report_refusal("", "--report") == "--report needs --band"
+  expect report_refusal("--steps 3", "") == "accepted"
+  expect report_refusal("--steps 4", "--report --band 1") == "accepted"
+  expect report_refusal("--steps 3", "--report --band 1")
+    == "--target has 4 targets, and a report needs a step for each"
+  expect report_refusal("--seed 18446744073709551614", "--report --band 1 --seeds 2") == "accepted"
+  expect report_refusal("--seed 18446744073709551614", "--report --band 1 --seeds 3")
+    == "--seeds 3 from 18446744073709551614 would pass the largest seed, 18446744073709551615"
+}
+
+expect cli.parse<ReportOptions>("torture", ["--seeds", each("1", "1000000")]) succeeds
+expect cli.parse<ReportOptions>("torture", ["--seeds", each("0", "1000001")]) fails _
+expect cli.parse<ReportOptions>("torture", ["--max-settling", each("-1ms", "-PT1S", "1")]) fails _
+
+fn settling_limit(time: Str, rate: Str) -> Size? {
+  run = "--rate {rate} --steps 1000000000000 --slowness 300000000h"
+  criteria_for(run, "--report --band 1 --max-settling {time}")?.max_settling
+}
+
+test settling_limit {
+  "0", "1000"                            => 0
+  "499us", "1000"                        => 0
+  "500us", "1000"                        => 1
+  "2500us", "1000"                       => 3
+  "500500us", "1000"                     => 501
+  "45s", "0.7"                           => 32
+  "44999999us", "0.7"                    => 31
+  "1us", "1e12"                          => 1_000_000
+  "300000000h", "1e12"                   => 1_000_000_000_000
+  "300000000h", "1.2345678901234567e-12" => 1
+}
+
+test "a settling limit of a whole number of steps and a half goes up" (steps: u16) {
+  rate = each(10, 100, 1000, 4000, 10_000, 20_000)
+  micros = (2 * Int(steps) + 1) * 500_000 / rate
+  expect settling_limit("{micros}us", "{rate}") == Int(steps) + 1
+  expect settling_limit("{micros - 1}us", "{rate}") == Int(steps)
+}
