@@ -1,32 +1,38 @@
 import cli
 import io
 import system
-import ./options { Options }
+import ./options { BadOption, Options, ReportOptions }
 import ./plot
-import ./recording
+import ./recording { Recording }
+import ./report { Report }
 import ./summary
 
 // That's five to a pixel, so there's detail to zoom in on, and the file stays small.
 const max_columns = 5000
 
 // Runs a fixed-point PI speed loop against a wandering load and friction, and draws it as SVG.
+// With --report, it judges the loop over many seeds instead, and --out draws the worst of them.
 // A NUMBER is a value, such as 0.5, or a word in its Q format, such as raw:16384.
 // A RANGE is LOW..HIGH, or one NUMBER for that much on each side of zero.
 data Command {
   out: cli.File?,  // where to save the SVG, in place of standard output
   options: Options,
+  report_options: ReportOptions,
 }
 
 Command is cli.Cli { out as "-o --out FILE" }
 
 fn main() -> u8 {
   command = cli.read<Command>("torture") catch e { return cli.report(e) }
-  setup = command.options.setup() catch bad {
-    return io.report(2, "torture: {system.unquoted_line("{bad.name} {bad.problem}")}")
-  }
+  setup = command.options.setup() catch bad { return refuse(bad) }
+  criteria = command.report_options.criteria(setup) catch bad { return refuse(bad) }
 
   if command.out is some(out) {
     check_can_save(out.path()) catch e { return io.report(1, "torture: {e}") }
+  }
+
+  if criteria is some(given) {
+    return write_report(report.judge(setup, given), command.out?.path())
   }
 
   run = recording.record(setup, max_columns)
@@ -35,8 +41,31 @@ fn main() -> u8 {
     return io.report(1, "torture: {e}")
   }
 
-  io.print_error((summary.settings(setup) + summary.findings(run)).join("\n"))
+  print_summary(run)
   0
+}
+
+fn refuse(bad: BadOption) -> u8 {
+  io.report(2, "torture: {system.unquoted_line("{bad.name} {bad.problem}")}")
+}
+
+// A report can take hours, so losing one of its outputs doesn't stop the others.
+fn write_report(judged: Report, out: Path?) -> u8 {
+  var exit_code: u8 = if judged.passes() { 0 } else { 3 }
+  io.write_stdout(summary.verdict(judged)) catch e { exit_code = io.report(1, "torture: {e}") }
+
+  run = recording.record(judged.setup.with_seed(judged.worst_seed), max_columns)
+  if out is some(path) {
+    picture = plot.svg(run)
+    io.save_or_print(path, add => add(picture)) catch e { exit_code = io.report(1, "torture: {e}") }
+  }
+
+  print_summary(run)
+  exit_code
+}
+
+fn print_summary(run: Recording) {
+  io.print_error((summary.settings(run.setup) + summary.findings(run)).join("\n"))
 }
 
 type Abandoned {}

@@ -116,14 +116,177 @@ test "whatever keeps the picture from being saved, no time is spent on the run" 
     ("notes.txt/run.svg", "it isn't a folder"),
     ("locked.svg", "access is denied"),
   )
+  mode = each("", "--report --band 0.1")
 
   with_tool(() => {
     for name in ["pictures/old.svg", "notes.txt", "locked.svg"] { write_file(name, "old") }
     main_host().edit_disk(disk => { disk.denied = ["locked.svg"] })
 
-    result = run_command("--steps 1000000000000 -o {path}")
+    result = run_command("--steps 1000000000000 -o {path} {mode}")
     expect result.exit_code == 1 and result.stdout == ""
     expect result.stderr == "torture: \"{path}\": {reason}\n"
     expect read_file("locked.svg") == "old"
+  })
+}
+
+// Also checks that the summary and the picture are those of a plain run of the worst seed.
+fn expect_report(run: Str, judging: Str, exit_code: u8, lines: Str) {
+  with_tool(() => {
+    worst_seed = lines.trim_end().cut_last(' ').1 else panic("a report ends with its worst seed")
+    plain = run_command("{run} --seed {worst_seed}")
+    expected = CommandResult { exit_code, stdout: lines, stderr: plain.stderr }
+    expect run_command("{run} --report {judging}") == expected
+    expect run_command("{run} --report {judging} -o worst.svg") == expected
+    expect read_file("worst.svg") == plain.stdout
+  })
+}
+
+test "a figure that equals its limit passes" with scenarios {
+  expect_report(
+    "--signal-format Q16.0 --kp 1.5 --ki 0 --kb 0 --clamp 0 --output-range 1000 --load 0 "
+      + "--friction 0 --inertia 0.1 --rate 10 --target 100,20 --steps 13",
+    "--band 7 --max-overshoot 50 --max-settling 400ms --max-held-error 13",
+    exit_code: 0,
+    lines: """
+      Target 1: overshoot 50, seed 1
+      Target 1: settling 0.4 s, seed 1
+      Target 1: held error 13, seed 1
+      Target 2: overshoot 41, seed 1
+      Target 2: settling 0.4 s, seed 1
+      Target 2: held error 11, seed 1
+      PASS: 0 of 1 failed, worst seed 1
+
+      """,
+  )
+}
+
+test "seeds that tie are reported by the lowest" with scenarios {
+  expect_report(
+    "--signal-format Q16.0 --kp 1.5 --ki 0 --kb 0 --clamp 0 --output-range 1000 --load 0 "
+      + "--friction 0 --inertia 0.1 --rate 10 --target 100,20 --steps 13 --seed 5",
+    "--band 3 --max-overshoot 49 --seeds 3",
+    exit_code: 3,
+    lines: """
+      Target 1: overshoot 50, seed 5, FAIL
+      Target 1: settling 0.6 s, seed 5
+      Target 1: held error 13, seed 5
+      Target 2: overshoot 41, seed 5
+      Target 2: settling 0.5 s, seed 5
+      Target 2: held error 11, seed 5
+      FAIL: 3 of 3 failed, worst seed 5
+
+      """,
+  )
+}
+
+test "a tuning with weak anti-windup fails on two seeds of twenty" with scenarios {
+  expect_report(
+    "--target 0.8,0.3 --steps 2000 --load 0.6 --kb 0.02",
+    "--seeds 20 --band 0.1 --max-overshoot 0.09 --max-settling 300ms",
+    exit_code: 3,
+    lines: """
+      Target 1: overshoot 0.10435, seed 18, FAIL
+      Target 1: settling 0.275 s, seed 9
+      Target 1: held error 0.045929, seed 5
+      Target 2: overshoot 0.095596, seed 2, FAIL
+      Target 2: settling 0.106 s, seed 17
+      Target 2: held error 0.046371, seed 17
+      FAIL: 2 of 20 failed, worst seed 18
+
+      """,
+  )
+}
+
+test "the same tuning passes with stronger anti-windup" with scenarios {
+  expect_report(
+    "--target 0.8,0.3 --steps 2000 --load 0.6 --kb 0.1",
+    "--seeds 20 --band 0.1 --max-overshoot 0.09 --max-settling 300ms",
+    exit_code: 0,
+    lines: """
+      Target 1: overshoot 0.045929, seed 5
+      Target 1: settling 0.276 s, seed 9
+      Target 1: held error 0.045929, seed 5
+      Target 2: overshoot 0.046066, seed 9
+      Target 2: settling 0.109 s, seed 17
+      Target 2: held error 0.046371, seed 17
+      PASS: 0 of 20 failed, worst seed 17
+
+      """,
+  )
+}
+
+test "a target that never settles fails" with scenarios {
+  expect_report(
+    "--gain-format Q4.12 --kp 2.5 --ki raw:164 --kb 0.02 --signal-format Q16.0 "
+      + "--clamp 0..800 --output-range 0..1000 --target 3000,1200,2400 --inertia 0.08 "
+      + "--load 300 --friction 600 --slowness 1.5s --seed 3 --rate 10000 --steps 60000",
+    "--seeds 5 --band 30 --max-held-error 40 --max-settling 450ms",
+    exit_code: 3,
+    lines: """
+      Target 1: overshoot 91, seed 7
+      Target 1: settling 0.4086 s, seed 6
+      Target 1: held error 13, seed 3
+      Target 2: overshoot 70, seed 6
+      Target 2: settling never, seed 4, FAIL
+      Target 2: held error 70, seed 4, FAIL
+      Target 3: overshoot 185, seed 4
+      Target 3: settling 0.4136 s, seed 4
+      Target 3: held error 13, seed 3
+      FAIL: 2 of 5 failed, worst seed 4
+
+      """,
+  )
+}
+
+test "a clipped step fails with no limits given" with scenarios {
+  expect_report(
+    "--signal-format Q1.15 --target 0,0.95 --steps 2000 --load 0.6 --kb 0",
+    "--band 0.1 --seeds 4",
+    exit_code: 3,
+    lines: """
+      Target 1: overshoot 0.034058, seed 2
+      Target 1: settling 0 s, seed 1
+      Target 1: held error 0.034058, seed 2
+      Target 2: overshoot 0.049957, seed 1
+      Target 2: settling 0.282 s, seed 2
+      Target 2: held error 0.035461, seed 1
+      Target 2: clipped steps 219, seed 1, FAIL
+      FAIL: 3 of 4 failed, worst seed 1
+
+      """,
+  )
+}
+
+// The speeds are 0 and then 2^31 - 1 or more, so the distance is the widest that words allow.
+test "a report's large numbers are whole, and have no commas" with scenarios {
+  expect_report(
+    "--signal-format Q32.0 --clamp 0 --output-range 2147483647..2147483647 --target -2147483648 "
+      + "--inertia 1 --load 0 --friction 0 --slowness 1s --rate 1 --steps 1002 --seed 1000",
+    "--band 0 --seeds 2",
+    exit_code: 3,
+    lines: """
+      Target 1: overshoot 0, seed 1000
+      Target 1: settling never, seed 1000, FAIL
+      Target 1: held error 4294967295, seed 1000
+      Target 1: clipped steps 1000, seed 1000, FAIL
+      FAIL: 2 of 2 failed, worst seed 1000
+
+      """,
+  )
+}
+
+test "a report with a bad option is refused before it starts" with scenarios {
+  (arguments, name) = each(
+    ("--report --band 0.1 --seed 18446744073709551615 --seeds 2", "--seeds"),
+    ("--report --band 0.1 --steps 3", "--target"),
+    ("--report --band 0.1 --seeds 0", "--seeds"),
+    ("--report --band 0.1 --max-settling -1ms", "--max-settling"),
+    ("--report", "--band"),
+    ("--band 0.1", "--band"),
+  )
+
+  with_tool(() => {
+    result = run_command(arguments)
+    expect result.exit_code == 2 and result.stdout == "" and result.stderr.contains(name)
   })
 }

@@ -32,8 +32,8 @@ pub proof fn range_is_twos_complement(format: QFormat) {
 // A value counted in the format's smallest steps, before any rounding.
 pub spec fn in_words(format: QFormat, value: F64) -> F64 { value * F64(1 << format.fraction_bits) }
 
-// The number that a word stands for, which an F64 holds exactly.
-pub fn QFormat.value(self, word: Word) -> F64 { F64(word) / F64(1 << @fraction_bits) }
+// The number that a word, or the distance between two, stands for. An F64 holds it exactly.
+pub fn QFormat.value(self, word: Int) -> F64 { F64(word) / F64(1 << @fraction_bits) }
 
 // Returns none if the word has more bits than the format.
 pub fn QFormat.fit(self, word: Int) -> Word? {

@@ -1,7 +1,8 @@
-// A run in words: what was asked for, and what came of it.
+// A run or a report in words: what was asked for, and what came of it.
 import ./controller { Gain, Limits }
 import ./q_format { QFormat }
 import ./recording { Recording }
+import ./report { Finding, Report }
 import ./simulation { Setup }
 
 // Five significant digits, or all of a whole part that has more, up to the size of a word.
@@ -67,4 +68,28 @@ pub fn findings(recording: Recording) -> List<Text> {
 
 pub fn steps_text(steps: Int) -> Text {
   "{steps.with_commas()} {if steps == 1 { "step" } else { "steps" }}"
+}
+
+// A build reads these lines, so their numbers have no commas.
+pub fn verdict(report: Report) -> Text {
+  var text = ""
+  for finding in report.findings {
+    if finding.figure == :clipped_steps and finding.value == :measured(0) { continue }
+    figure = "{finding.figure.label} {value_text(finding, report.setup)}"
+    mark = if report.criteria.rejects(finding.figure, finding.value) { ", FAIL" } else { "" }
+    text.add("Target {finding.target + 1}: {figure}, seed {finding.seed}{mark}\n")
+  }
+
+  outcome = if report.passes() { "PASS" } else { "FAIL" }
+  failed = "{report.failed_seeds} of {report.criteria.seeds} failed"
+  text + "{outcome}: {failed}, worst seed {report.worst_seed}\n"
+}
+
+fn value_text(finding: Finding, setup: Setup) -> Text {
+  :measured(amount) = finding.value else return "never"
+  match finding.figure {
+    :overshoot | :held_error => brief(setup.signal_format.value(amount))
+    :settling => "{brief(F64(amount) / setup.rate)} s"
+    :clipped_steps => "{amount}"
+  }
 }
