@@ -290,3 +290,16 @@ test "a report with a bad option is refused before it starts" with scenarios {
     expect result.exit_code == 2 and result.stdout == "" and result.stderr.contains(name)
   })
 }
+
+test "a report whose picture is lost ends with 1, whatever the verdict" with scenarios {
+  arguments = "--report --steps 200 --band {each("0", "9")}"
+  with_tool(() => {
+    usual = run_command(arguments)
+    main_host().edit_disk(disk => { disk.free_bytes = 1000 })
+
+    result = run_command("{arguments} -o worst.svg")
+    expect result.exit_code == 1 and result.stdout == usual.stdout
+    expect result.stderr.starts_with("torture: \"worst.svg\": ")
+    expect result.stderr.ends_with(usual.stderr) and read_file("worst.svg") is none
+  })
+}

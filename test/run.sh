@@ -80,6 +80,39 @@ for format in Q32.0 Q1.31; do
     --target $most,raw:-2147483648
 done
 
+# A report that can't be written gives 1, for a pass or a fail, and its picture is still saved.
+to_full_disk() { "$@" > /dev/full; }
+to_closed_pipe() {
+  python3 -c 'import os, subprocess, sys
+reader, writer = os.pipe()
+os.close(reader)
+sys.exit(subprocess.call(sys.argv[1:], stdout=writer))' "$@"
+}
+
+for lose_output in to_full_disk to_closed_pipe; do
+  for band in 0 9; do
+    expect_exit 1 $lose_output "$PROGRAM" --report --band $band -o worst.svg
+    expect_text err 'Speed error: 0.2231 RMS'
+    cmp saved.svg worst.svg
+    rm worst.svg
+  done
+done
+
+# The most seeds, ending on the largest.
+expect_exit 0 "$PROGRAM" --report --band 9 --steps 4 --seeds 1000000 --seed 18446744073708551616
+expect_text out 'PASS: 0 of 1000000 failed, worst seed 1844674407370'
+
+# Every step of a long run counts. The speed is the step's number, so only the last one overshoots.
+expect_exit 3 "$PROGRAM" --report --signal-format Q32.0 --clamp 0 --output-range 1..1 --inertia 1 \
+  --load 0 --friction 0 --slowness 1s --rate 1 --steps 20000001 --target 19999999 --band 1 \
+  --max-overshoot 0
+diff - out <<END
+Target 1: overshoot 1, seed 1, FAIL
+Target 1: settling 19999998 s, seed 1
+Target 1: held error 9999999, seed 1
+FAIL: 1 of 1 failed, worst seed 1
+END
+
 expect_exit 2 "$PROGRAM" --gain-format Q1.15
 expect_text err "--kp 6 doesn't fit in Q1.15"
 
