@@ -1,5 +1,5 @@
 // Measures how well one run held each of its targets, in memory that doesn't grow with its length.
-import ./simulation { Setup, Simulation }
+import ./simulation { Sample, Setup, Simulation, is_run_of }
 
 // In the order that a report gives them.
 pub table Figure | label: Str {
@@ -35,29 +35,147 @@ pub fn Figures.value(self, figure: Figure) -> Value {
   }
 }
 
-// Runs the whole test, and returns each target's figures. The band is in words.
-pub fn measure(setup: Setup, band: Int) -> List<Figures> uses nothing {
-  require setup.targets.size <= setup.steps
+spec fn error_of(sample: Sample) -> Int { (sample.reading.word - sample.target).abs() }
 
-  var simulation = Simulation(setup), figures = List<Figures>()
-  for share in 0..setup.targets.size {
-    steps = share_start(setup, share + 1) - share_start(setup, share)
-    figures.push(measure_share(edit simulation, steps, band))
+// How far a reading is beyond its target, on the side opposite the share's first reading.
+spec fn beyond_target(sample: Sample, first: Sample) -> Int {
+  if first.reading.word < first.target {
+    sample.reading.word - sample.target
+  } else if first.reading.word > first.target {
+    sample.target - sample.reading.word
+  } else {
+    error_of(sample)
+  }
+}
+
+// In each of these, the steps are those from `start` up to `end`.
+spec fn is_overshoot(overshoot: Int, samples: [Sample], start: Int, end: Int) -> Bool {
+  0 <= start <= end <= samples.size
+    and (every step in start..end { beyond_target(samples[step], samples[start]) <= overshoot })
+    and (overshoot == 0
+      or any step in start..end { beyond_target(samples[step], samples[start]) == overshoot })
+}
+
+spec fn is_largest_error(error: Int, samples: [Sample], start: Int, end: Int) -> Bool {
+  0 <= start
+    and end <= samples.size
+    and (every step in start..end { error_of(samples[step]) <= error })
+    and (error == 0 or any step in start..end { error_of(samples[step]) == error })
+}
+
+// This many steps reach the last one that's outside the band, or it's 0 and none is.
+spec fn settles_after(steps: Int, samples: [Sample], start: Int, end: Int, band: Int) -> Bool {
+  0 <= start <= start + steps <= end <= samples.size
+    and (steps == 0 or error_of(samples[start + steps - 1]) > band)
+    and every step in start + steps..end { error_of(samples[step]) <= band }
+}
+
+spec fn are_figures_of(
+  figures: Figures,
+  samples: [Sample],
+  start: Int,
+  end: Int,
+  band: Int,
+) -> Bool {
+  0 <= start < end <= samples.size
+    and is_overshoot(figures.overshoot, samples, start, end)
+    and is_largest_error(figures.held_error, samples, start + (end - start) / 2, end)
+    and figures.clipped_steps == samples[start..end].count(sample => sample.reading.is_clipped)
+    and match figures.settling {
+      :measured(steps) => steps < end - start and settles_after(steps, samples, start, end, band)
+      :unsettled => error_of(samples[end - 1]) > band
+    }
+}
+
+spec fn first_step(setup: Setup, share: Int) -> Int {
+  (share * setup.steps).ceil_div(setup.targets.size)
+}
+
+// A share's steps are just those that the run gives its target to, so every step is in one.
+pub proof fn shares_follow_the_schedule(setup: Setup, share: Int, step: Int) {
+  claim (first_step(setup, share) <= step < first_step(setup, share + 1))
+    == ((step * setup.targets.size).floor_div(setup.steps) == share)
+}
+
+pub type Measurement {
+  pub readonly setup: Setup,
+  pub readonly band: Int,  // in words
+  pub readonly targets: List<Figures>,
+  pub readonly samples: ProofOnly<List<Sample>>,
+}
+  // Rule 8: these are the figures of a whole run, with no step left out.
+  claim @samples.size == @setup.steps, is_run_of(@samples, @setup)
+  claim @targets.size == @setup.targets.size
+  claim every share, figures in @targets {
+    are_figures_of(
+      figures,
+      @samples,
+      first_step(@setup, share),
+      first_step(@setup, share + 1),
+      @band,
+    )
   }
 
-  figures
+// Runs the whole test. Rule 9: nothing but the setup and the band can affect the figures.
+pub fn measure(setup: Setup, band: Int) -> Measurement uses nothing {
+  require setup.targets.size <= setup.steps
+
+  claim identical(result.setup, setup), result.band == band
+
+  var simulation = Simulation(setup), targets = List<Figures>()
+  for share in 0..setup.targets.size {
+    invariant identical(simulation.setup, setup), targets.size == share
+    invariant simulation.samples.size == first_step(setup, share)
+    invariant every at, figures in targets {
+      are_figures_of(
+        figures,
+        simulation.samples,
+        first_step(setup, at),
+        first_step(setup, at + 1),
+        band,
+      )
+    }
+
+    steps = share_start(setup, share + 1) - share_start(setup, share)
+    targets.push(measure_share(edit simulation, steps, band))
+  }
+
+  Measurement { setup, band, targets, samples: simulation.samples }
 }
 
 // The first step that has this target. One past the last target, it's the end of the run.
 fn share_start(setup: Setup, share: Int) -> Int {
+  claim result == first_step(setup, share)
+
   share.mul_div(setup.steps, setup.targets.size, :ceiling) else panic("a share is inside the run")
 }
 
 fn measure_share(edit simulation: Simulation, steps: Size, band: Int) -> Figures {
   require steps >= 1
 
+  spec earlier = old simulation.samples
+  spec start = earlier.size
+  claim identical(simulation.setup, old simulation.setup)
+  claim simulation.samples.size == start + steps, identical(simulation.samples[..start], earlier)
+  claim are_figures_of(result, simulation.samples, start, start + steps, band)
+
   var first_side = 0, overshoot = 0, steps_to_settle = 0, held_error = 0, clipped_steps = 0
   for step in 0..steps {
+    invariant identical(simulation.setup, old simulation.setup)
+    invariant simulation.samples.size == start + step
+    invariant identical(simulation.samples[..start], earlier)
+    invariant if step > 0 {
+      first_side
+        == (simulation.samples[start].reading.word - simulation.samples[start].target).sign()
+    }
+
+    invariant overshoot >= 0, is_overshoot(overshoot, simulation.samples, start, start + step)
+    invariant settles_after(steps_to_settle, simulation.samples, start, start + step, band)
+    invariant held_error >= 0,
+      is_largest_error(held_error, simulation.samples, start + steps / 2, start + step)
+    invariant clipped_steps
+      == simulation.samples[start..].count(sample => sample.reading.is_clipped)
+
     sample = simulation.step() else panic("the shares add up to the run")
     offset = sample.reading.word - sample.target
     distance = offset.abs()

@@ -19,7 +19,7 @@ fn ramp(slope: Word, take targets: List<Word>, steps: Int, bits: Int = 8) -> Set
 }
 
 fn ramp_figure(figure: Figure, slope: Word, target: Word, steps: Int, band: Int = 0) -> Value {
-  measure(ramp(slope, [target], steps), band)[0].value(figure)
+  measure(ramp(slope, [target], steps), band).targets[0].value(figure)
 }
 
 test "overshoot is on the side opposite the first reading" {
@@ -50,7 +50,7 @@ test "the held error is over the second half, with an odd share's middle step" {
 
 // The shares read 0, 50 and 100, and then 127 twice, since Q8.0 ends there.
 test "a repeated target has its own figures, from the speeds as they were read" {
-  expect measure(ramp(50, [90, 90], steps: 5), band: 37) == [
+  expect measure(ramp(50, [90, 90], steps: 5), band: 37).targets == [
     Figures { overshoot: 10, settling: :measured(2), held_error: 40, clipped_steps: 0 },
     Figures { overshoot: 0, settling: :measured(0), held_error: 37, clipped_steps: 2 },
   ]
@@ -58,7 +58,7 @@ test "a repeated target has its own figures, from the speeds as they were read" 
 
 test "a distance can be more than a word holds" {
   setup = ramp(2147483647, [-2147483648], steps: 2, bits: 32)
-  expect measure(setup, band: 0)[0].held_error == 4294967295
+  expect measure(setup, band: 0).targets[0].held_error == 4294967295
 }
 
 fn is_worse(value: Value, other: Value) -> Bool { value.is_worse_than(other) }
@@ -78,11 +78,11 @@ test "a short, coarse run's figures agree with a plain model" (
 ) {
   setup = coarse_setup(seed, targets, spare_steps)
   for band in 0..4 {
-    expect measure(setup, band) == model.figures_for(setup, band)
+    expect measure(setup, band).targets == model.figures_for(setup, band)
   }
 }
 
 test "a drive's figures agree with a plain model" (seed: u64, band: u8) {
   setup = Setup { ..drive_setup(seed), steps: 601 }
-  expect measure(setup, band) == model.figures_for(setup, band)
+  expect measure(setup, band).targets == model.figures_for(setup, band)
 }

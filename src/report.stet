@@ -68,7 +68,7 @@ pub fn judge(setup: Setup, criteria: Criteria) -> Report uses nothing {
 
   for count in 0..criteria.seeds {
     seed = first_seed + u64(count)
-    run = measure(setup.with_seed(seed), criteria.band)
+    run = measure(setup.with_seed(seed), criteria.band).targets
     keep_worst(edit findings, run, seed)
 
     standing = Standing.of(run, criteria)
