@@ -13,6 +13,9 @@ pub table Figure | label: Str {
 pub type Value = measured(Size) | unsettled
 
 pub fn Value.is_worse_than(self, other: Value) -> Bool {
+  claim if self is :measured(amount) and other is :measured(than) { result == (amount > than) }
+  claim if self == :unsettled or other == :unsettled { result == (other != :unsettled) }
+
   :measured(other_amount) = other else return false
   :measured(amount) = self else return true
   amount > other_amount

@@ -1,6 +1,8 @@
 // Judges a tuning over many seeds, in memory that doesn't grow with their number.
-import ./figures { Figure, Figures, Value, measure }
+import ./figures { Figure, Figures, Measurement, Value, measure, shares_follow_the_schedule }
 import ./simulation { Setup }
+
+part proofs/report
 
 pub type Seeds = Int where 1 <= it <= 1_000_000
 
@@ -25,15 +27,92 @@ pub fn Criteria.rejects(self, figure: Figure, value: Value) -> Bool {
   limit is some(most) and amount > most
 }
 
+spec fn is_above(amount: Int, limit: Size?) -> Bool { limit is some(most) and amount > most }
+
+spec fn one_if(is_true: Bool) -> Int {
+  if is_true { 1 } else { 0 }
+}
+
+// How many of a target's four figures fail.
+spec fn failures(figures: Figures, criteria: Criteria) -> Int {
+  is_slow = match figures.settling {
+    :measured(steps) => is_above(steps, criteria.max_settling)
+    :unsettled => true
+  }
+
+  one_if(is_above(figures.overshoot, criteria.max_overshoot))
+    + one_if(is_slow)
+    + one_if(is_above(figures.held_error, criteria.max_held_error))
+    + one_if(figures.clipped_steps > 0)
+}
+
+spec fn failures_in(run: [Figures], criteria: Criteria) -> Int {
+  run.sum(figures => failures(figures, criteria))
+}
+
+spec fn largest_held_error(run: [Figures]) -> Int {
+  last = run.last() else return 0
+  max(largest_held_error(run[..run.size - 1]), last.held_error)
+}
+
+spec fn did_worse(run: [Figures], other: [Figures], criteria: Criteria) -> Bool {
+  if failures_in(run, criteria) != failures_in(other, criteria) {
+    failures_in(run, criteria) > failures_in(other, criteria)
+  } else {
+    largest_held_error(run) > largest_held_error(other)
+  }
+}
+
+// No run did worse than the one at `worst`, and every earlier one did better.
+spec fn is_worst_run(worst: Int, runs: [Measurement], criteria: Criteria) -> Bool {
+  0 <= worst < runs.size and every at, run in runs {
+    not did_worse(run.targets, runs[worst].targets, criteria)
+      and if at < worst { did_worse(runs[worst].targets, run.targets, criteria) }
+  }
+}
+
 // A figure's worst value over the seeds, and the lowest seed that had it. Targets count from zero.
 pub data Finding { target: Size, figure: Figure, value: Value, seed: u64 }
+
+// The finding's seed had its value, no seed had a worse one, and every lower seed had a better one.
+spec fn is_worst_value(finding: Finding, runs: [Measurement], first_seed: u64) -> Bool {
+  worst = finding.seed - first_seed
+  0 <= worst < runs.size and every at, run in runs {
+    run.targets.get(finding.target) is some(figures)
+      and not figures.value(finding.figure).is_worse_than(finding.value)
+      and (if at < worst { finding.value.is_worse_than(figures.value(finding.figure)) })
+      and if at == worst { figures.value(finding.figure) == finding.value }
+  }
+}
+
+spec fn lists_every_figure(findings: [Finding], targets: Int) -> Bool {
+  findings.size == 4 * targets
+    and every at, finding in findings { finding.target == at / 4 and Int(finding.figure) == at % 4 }
+}
+
+// Rule 9: each seed in turn has the run that it would have alone.
+spec fn are_runs_of(runs: [Measurement], setup: Setup, band: Int) -> Bool {
+  every at, run in runs {
+    seed = run.setup.disturbance.seed
+    seed == setup.disturbance.seed + at
+      and identical(run.setup, setup.with_seed(seed))
+      and run.band == band
+  }
+}
 
 // How badly one seed did.
 data Standing { failed_figures: Int, held_error: Int }
 
 fn Standing.of(run: [Figures], criteria: Criteria) -> Standing {
+  claim result.failed_figures == failures_in(run, criteria)
+  claim result.held_error == largest_held_error(run) >= 0
+  claim result.failed_figures >= 0
+
   var failed_figures = 0, held_error = 0
-  for figures in run {
+  for at, figures in run {
+    invariant failed_figures == failures_in(run[..at], criteria) >= 0
+    invariant held_error == largest_held_error(run[..at]) >= 0
+
     failed_figures += Figure.all.count(figure => criteria.rejects(figure, figures.value(figure)))
     held_error = max(held_error, figures.held_error)
   }
@@ -51,13 +130,28 @@ pub type Report {
   pub readonly findings: List<Finding>,  // for each target in turn, and each of its figures
   pub readonly failed_seeds: Size,
   pub readonly worst_seed: u64,
+  pub readonly runs: ProofOnly<List<Measurement>>,
 }
+  claim @runs.size == @criteria.seeds, are_runs_of(@runs, @setup, @criteria.band)
+  claim @failed_seeds == @runs.count(run => failures_in(run.targets, @criteria) > 0)
+  claim is_worst_run(@worst_seed - @setup.disturbance.seed, @runs, @criteria)
+  claim lists_every_figure(@findings, @setup.targets.size)
+  claim every finding in @findings { is_worst_value(finding, @runs, @setup.disturbance.seed) }
 
-pub fn Report.passes(self) -> Bool { @failed_seeds == 0 }
+pub fn Report.passes(self) -> Bool {
+  // Rule 8: it passes exactly when no figure fails, on any target of any seed.
+  claim result == every run in @runs {
+    every figures in run.targets { failures(figures, @criteria) == 0 }
+  }
+
+  @failed_seeds == 0
+}
 
 pub fn judge(setup: Setup, criteria: Criteria) -> Report uses nothing {
   require setup.targets.size <= setup.steps
   require setup.disturbance.seed <= u64.max_value() - u64(criteria.seeds - 1)
+
+  claim identical(result.setup, setup), result.criteria == criteria
 
   // These start as the first seed with a perfect run. Only a worse run replaces them, so a tie
   // stays with the lowest seed.
@@ -65,13 +159,34 @@ pub fn judge(setup: Setup, criteria: Criteria) -> Report uses nothing {
   var findings = perfect_findings(setup.targets.size, first_seed)
   var worst_seed = first_seed, worst = Standing { failed_figures: 0, held_error: 0 }
   var failed_seeds = 0
+  spec var runs: [Measurement] = []
 
   for count in 0..criteria.seeds {
-    seed = first_seed + u64(count)
-    run = measure(setup.with_seed(seed), criteria.band).targets
-    keep_worst(edit findings, run, seed)
+    invariant runs.size == count, are_runs_of(runs, setup, criteria.band)
+    invariant failed_seeds == runs.count(run => failures_in(run.targets, criteria) > 0)
+    invariant lists_every_figure(findings, setup.targets.size)
+    invariant if count == 0 {
+      worst_seed == first_seed and worst.failed_figures == 0 and worst.held_error == 0
+    } else {
+      is_worst_run(worst_seed - first_seed, runs, criteria)
+        and worst.failed_figures == failures_in(runs[worst_seed - first_seed].targets, criteria)
+        and worst.held_error == largest_held_error(runs[worst_seed - first_seed].targets)
+    }
 
-    standing = Standing.of(run, criteria)
+    invariant every finding in findings {
+      if count == 0 {
+        finding.value == :measured(0) and finding.seed == first_seed
+      } else {
+        is_worst_value(finding, runs, first_seed)
+      }
+    }
+
+    seed = first_seed + u64(count)
+    run = measure(setup.with_seed(seed), criteria.band)
+    spec runs = runs + [run]
+    keep_worst(edit findings, run.targets, seed)
+
+    standing = Standing.of(run.targets, criteria)
     if standing.failed_figures > 0 { failed_seeds += 1 }
     if standing.is_worse_than(worst) {
       worst = standing
@@ -79,12 +194,17 @@ pub fn judge(setup: Setup, criteria: Criteria) -> Report uses nothing {
     }
   }
 
-  Report { setup, criteria, findings, failed_seeds, worst_seed }
+  Report { setup, criteria, findings, failed_seeds, worst_seed, runs: proof_only(runs) }
 }
 
 fn perfect_findings(targets: Size, seed: u64) -> List<Finding> {
+  claim lists_every_figure(result, targets)
+  claim every finding in result { finding.value == :measured(0) and finding.seed == seed }
+
   var findings = List<Finding>()
   for target in 0..targets {
+    invariant lists_every_figure(findings, target)
+
     for figure in Figure.all {
       findings.push(Finding { target, figure, value: :measured(0), seed })
     }
@@ -94,6 +214,17 @@ fn perfect_findings(targets: Size, seed: u64) -> List<Finding> {
 }
 
 fn keep_worst(edit findings: List<Finding>, run: [Figures], seed: u64) {
+  claim findings.size == old findings.size
+  claim every at, before in old findings {
+    run.get(before.target) is some(figures)
+      and findings[at]
+        == if figures.value(before.figure).is_worse_than(before.value) {
+          Finding { ..before, value: figures.value(before.figure), seed }
+        } else {
+          before
+        }
+  }
+
   for edit finding in findings {
     value = run[finding.target].value(finding.figure)
     if value.is_worse_than(finding.value) { finding = Finding { ..finding, value, seed } }

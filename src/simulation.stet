@@ -23,6 +23,12 @@ pub data Setup {
 pub fn Setup.seconds(self) -> F64 { F64(@steps) / @rate }
 
 pub fn Setup.with_seed(self, seed: u64) -> Setup {
+  claim result.disturbance.seed == seed
+  claim identical(self, Setup {
+    ..result,
+    disturbance: Disturbance { ..result.disturbance, seed: @disturbance.seed },
+  })
+
   Setup { ..self, disturbance: Disturbance { ..@disturbance, seed } }
 }
 

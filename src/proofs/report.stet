@@ -1,0 +1,73 @@
+// What a build can conclude from a report.
+part of report
+
+// A build is never told that a tuning passed if a speed was clipped on any step of any seed.
+pub proof fn a_pass_has_no_clipped_step(report: Report, count: Int, step: Int) {
+  require report.passes(), 0 <= count < report.criteria.seeds, 0 <= step < report.setup.steps
+
+  claim not report.runs[count].samples[step].reading.is_clipped
+
+  shares_follow_the_schedule(
+    report.runs[count].setup,
+    step * report.setup.targets.size / report.setup.steps,
+    step,
+  )
+}
+
+// A fail always has a finding to blame, and a pass has none.
+pub proof fn findings_explain_the_verdict(report: Report) {
+  claim report.passes() == every finding in report.findings {
+    not report.criteria.rejects(finding.figure, finding.value)
+  }
+
+  prove every at in 0..report.findings.size {
+    if is_rejected(report, at) { not report.passes() }
+  } by {
+    a_failed_finding_fails_the_report(report, at)
+  }
+
+  prove if every at in 0..report.findings.size { not is_rejected(report, at) } {
+    every run in report.runs {
+      every figures in run.targets { failures(figures, report.criteria) == 0 }
+    }
+  } by {
+    prove every count, run in report.runs {
+      every target, figures in run.targets { failures(figures, report.criteria) == 0 }
+    } by {
+      a_failed_figure_is_found(report, count, target)
+    }
+  }
+}
+
+spec fn is_rejected(report: Report, at: Int) -> Bool {
+  report.findings.get(at) is some(finding)
+    and report.criteria.rejects(finding.figure, finding.value)
+}
+
+proof fn a_failed_finding_fails_the_report(report: Report, at: Int) {
+  require is_rejected(report, at)
+
+  claim not report.passes()
+
+  finding = report.findings[at]
+  run = report.runs[finding.seed - report.setup.disturbance.seed]
+  prove failures(run.targets[finding.target], report.criteria) > 0
+}
+
+proof fn a_failed_figure_is_found(report: Report, count: Int, target: Int) {
+  require 0 <= count < report.runs.size, 0 <= target < report.runs[count].targets.size
+  require not is_rejected(report, 4 * target), not is_rejected(report, 4 * target + 1)
+  require not is_rejected(report, 4 * target + 2), not is_rejected(report, 4 * target + 3)
+
+  claim failures(report.runs[count].targets[target], report.criteria) == 0
+}
+
+// After a fail, the picture is never of a seed that passed.
+pub proof fn the_worst_seed_of_a_fail_failed(report: Report) {
+  require not report.passes()
+
+  claim failures_in(
+    report.runs[report.worst_seed - report.setup.disturbance.seed].targets,
+    report.criteria,
+  ) > 0
+}
