@@ -51,6 +51,19 @@ fn refuse(bad: BadOption) -> u8 {
 
 // A report can take hours, so losing one of its outputs doesn't stop the others.
 fn write_report(judged: Report, out: Path?) -> u8 {
+  // Rule 8, as far as the exit code. A verdict is given exactly when nothing was lost.
+  claim result
+    == if io.write_stdout never failed and io.save_or_print never failed {
+      if judged.passes() { 0 } else { 3 }
+    } else {
+      1
+    }
+
+  // Rule 9: the picture is drawn from the very setup that gave the worst seed its figures.
+  claim before plot.svg(drawn) {
+    identical(drawn.setup, judged.runs[judged.worst_seed - judged.setup.disturbance.seed].setup)
+  }
+
   var exit_code: u8 = if judged.passes() { 0 } else { 3 }
   io.write_stdout(summary.verdict(judged)) catch e { exit_code = io.report(1, "torture: {e}") }
 

@@ -162,8 +162,39 @@ pub fn Options.setup(self) -> Setup uses nothing {
   }
 }
 
+spec fn is_limit_for(limit: Size?, given: Number?, format: QFormat) -> Bool {
+  number = given else return limit is none
+  limit is some(most) and is_word_for(most, number, format)
+}
+
 // Returns none for a plain run.
 pub fn ReportOptions.criteria(self, setup: Setup) -> Criteria? uses nothing {
+  claim if succeeds { (result is not none) == @report }
+
+  // No option is ignored for want of --report.
+  claim if succeeds and not @report {
+    @band is none
+      and @seeds is none
+      and @max_overshoot is none
+      and @max_held_error is none
+      and @max_settling is none
+  }
+
+  // A report is held to the limits that were given, and to no others.
+  claim if succeeds and result is some(criteria) {
+    is_limit_for(criteria.band, @band, setup.signal_format)
+      and is_limit_for(criteria.max_overshoot, @max_overshoot, setup.signal_format)
+      and is_limit_for(criteria.max_held_error, @max_held_error, setup.signal_format)
+      and (criteria.max_settling is none) == (@max_settling is none)
+      and criteria.seeds == (@seeds else 1)
+  }
+
+  // Every seed exists, and every target has a step.
+  claim if succeeds and result is some(criteria) {
+    setup.disturbance.seed + criteria.seeds - 1 <= u64.max_value()
+      and setup.targets.size <= setup.steps
+  }
+
   if not @report {
     if @first_given() is some(name) { fail BadOption { name, problem: "needs --report" } }
     return none
