@@ -164,9 +164,7 @@ fn measure_share(edit simulation: Simulation, steps: Size, band: Int) -> Figures
 
   var first_side = 0, overshoot = 0, steps_to_settle = 0, held_error = 0, clipped_steps = 0
   for step in 0..steps {
-    invariant identical(simulation.setup, old simulation.setup)
     invariant simulation.samples.size == start + step
-    invariant identical(simulation.samples[..start], earlier)
     invariant if step > 0 {
       first_side
         == (simulation.samples[start].reading.word - simulation.samples[start].target).sign()

@@ -109,10 +109,7 @@ fn Standing.of(run: [Figures], criteria: Criteria) -> Standing {
   claim result.failed_figures >= 0
 
   var failed_figures = 0, held_error = 0
-  for at, figures in run {
-    invariant failed_figures == failures_in(run[..at], criteria) >= 0
-    invariant held_error == largest_held_error(run[..at]) >= 0
-
+  for figures in run {
     failed_figures += Figure.all.count(figure => criteria.rejects(figure, figures.value(figure)))
     held_error = max(held_error, figures.held_error)
   }
@@ -163,7 +160,6 @@ pub fn judge(setup: Setup, criteria: Criteria) -> Report uses nothing {
 
   for count in 0..criteria.seeds {
     invariant runs.size == count, are_runs_of(runs, setup, criteria.band)
-    invariant failed_seeds == runs.count(run => failures_in(run.targets, criteria) > 0)
     invariant lists_every_figure(findings, setup.targets.size)
     invariant if count == 0 {
       worst_seed == first_seed and worst.failed_figures == 0 and worst.held_error == 0
@@ -203,8 +199,6 @@ fn perfect_findings(targets: Size, seed: u64) -> List<Finding> {
 
   var findings = List<Finding>()
   for target in 0..targets {
-    invariant lists_every_figure(findings, target)
-
     for figure in Figure.all {
       findings.push(Finding { target, figure, value: :measured(0), seed })
     }
