@@ -1,6 +1,6 @@
 # Noisy load torture test
 
-Runs a fixed-point PI speed controller with back-calculation anti-windup against a load torque and a friction that wander smoothly. It draws the target and actual speed, the command, the integrator and the load as one SVG, and marks every step where the output saturated.
+Runs a fixed-point PI speed controller with back-calculation anti-windup against a load torque and a friction that wander smoothly. It draws the target and actual speed, the command, the integrator and the load as one SVG, and marks every step where the output saturated. With `--report`, it judges the tuning over many seeds, and gives a verdict that a build can act on.
 
 ## Running it
     stet build                                 # writes tmp/main
@@ -20,6 +20,33 @@ This is a drive that only pushes, with speeds in whole rpm, a command in PWM cou
 - **Numbers.** Write a value, which is rounded to the nearest word, or the word itself, as in `raw:164`.
 - **Units** are yours to choose. The command, the load and the friction are torques in one unit. The inertia is the seconds that a torque of 1 takes to add 1 to the speed, so N·m, rad/s and kg·m² work together.
 - **Long runs.** Above 5,000 steps, several steps share a column of the picture. It shows their extremes, and is marked if any of them saturated. The summary's counts stay exact. A minute runs about 300 million steps, in a few megabytes.
+
+## Judging a tuning
+    tmp/main --report --target 0.8,0.3 --steps 2000 --load 0.6 --seeds 20 \
+      --band 0.1 --max-overshoot 0.09 --max-settling 300ms -o tmp/worst.svg
+
+This makes a fresh run for each of 20 seeds, counting up from `--seed`. It prints each figure's worst value, and the lowest seed that had it:
+
+    Target 1: overshoot 0.10435, seed 18, FAIL
+    Target 1: settling 0.275 s, seed 9
+    Target 1: held error 0.045929, seed 5
+    Target 2: overshoot 0.095596, seed 2, FAIL
+    Target 2: settling 0.106 s, seed 17
+    Target 2: held error 0.046371, seed 17
+    FAIL: 2 of 20 failed, worst seed 18
+
+With `--kb 0.1` it passes. The figures come from the speeds that the controller read in each target's share of the run.
+
+| Figure | What it is | It fails |
+|-|-|-|
+| overshoot | The farthest beyond the target, on the side opposite the share's first reading. If that reading equals the target, both sides count | above `--max-overshoot` |
+| settling | The time up to and including the last step that's farther from the target than `--band`, or `never` if that's the share's last step | above `--max-settling`, or if it's `never` |
+| held error | The largest distance from the target in the share's second half, which includes an odd share's middle step | above `--max-held-error` |
+| clipped steps | How many had a speed beyond the signal format. The line is left out at 0 | above 0 |
+
+`--band` is required, and the limits are optional. The exit code is 0 for a pass and 3 for a fail, or 1 if the report or the picture can't be written.
+
+The worst seed has the most failed figures. Ties go to the largest held error, and then to the lowest seed. It's run once more, for its usual summary on standard error and its usual picture in `--out`. So a report takes about as long as `--seeds` plain runs and one more, and its memory doesn't grow with the steps or the seeds.
 
 ## One step
 `n` is the number of fraction bits in the gains, and `>>` rounds half away from zero. `ki` and `kb` apply once a step, so divide a per-second gain by `--rate`.
@@ -50,15 +77,27 @@ If the last product wouldn't fit in 64 bits, it would cross the whole clamp. The
 
 **The options:** if they're accepted, each gain, limit and target is the word that was given, or the one nearest to its value, in its own format. A number is never turned into a word if its format can't hold it, or if it isn't zero but would round to zero. The inertia, the strengths, the seed, the rate and the length are passed on unchanged. These proofs start after the text has been split up and read as numbers.
 
-The proofs about a run and the options cover the calls that return. Only the controller is proved never to panic.
+**A report,** for any setup and limits:
+- Each target's four figures are those in the table above, over every step of its share, and every step is in a share.
+- Each seed's figures come from a whole run that starts at rest, with nothing changed but the seed. So the other seeds can't affect them.
+- It passes exactly when no figure fails, on any target of any seed. So it never passes if any step was clipped.
+- Every figure of every target gets its worst value, and the lowest seed that had it. One of those values fails exactly when the report does.
+- The count of failed seeds and the worst seed are as described above. After a fail, the worst seed is one that failed.
+- The exit code is 0 for a pass and 3 for a fail, or 1 if a write failed. The picture is drawn from the setup that gave the worst seed its figures.
+- The band and the limits on overshoot and held error are the words for the numbers that were given. No limit is dropped or added, the number of seeds is unchanged, and these options are refused without `--report`.
+
+These proofs stop before the figures become text.
+
+The proofs about a run, the options and a report cover the calls that return. Only the controller is proved never to panic.
 
 ## What's only tested
-- Reading the command line, that valid options are accepted, turning `--slowness` into steps, and that `--out` is tried first.
+- Reading the command line, that valid options are accepted, turning `--slowness` and `--max-settling` into steps, and that `--out` is tried first.
 - The motor's equation, and turning a word into the value that the motor and the picture get.
 - That the load and the friction are smooth and within their strengths, and how far apart their peaks are.
 - The picture, by reading the SVG back: each step's values and each column's extremes, the marks' place, size and color, the dashed limits, the time axis, the legends, that no trace hides another, and that columns are shared only above 5,000 steps.
 - The summary's wording, that it prints each count in its place, its range for the integrator and its speed error.
-- That the same options and seed give the same bytes. The tests keep some seeds' torques, and checksums of the three pictures above, so they notice a change that alters those runs. The compiler also checks that setting up, running and drawing use no clock, file or unseeded randomness.
+- A report's wording, its rounding and its FAIL marks, and that its summary and picture are byte for byte those of a plain run.
+- That the same options and seed give the same bytes. The tests keep some seeds' torques, and checksums of the three pictures above, so they notice a change that alters those runs. The compiler also checks that setting up, running, judging and drawing use no clock, file or unseeded randomness.
 
 ## What's checked at run time
 - The options' ranges, on every run. A bad one ends it with exit code 2.
