@@ -1,11 +1,11 @@
 # Notes
 
 ## Open questions about the spec
-None.
+- What should the motor get when the nearest multiple of `--resolution` is outside the output range? The ticket asks for the nearest multiple, but rule 2 outranks it. So the motor gets the nearest one inside the range: with `--output-range 95 --resolution 10`, a command of 95 is sent as 90. A range that holds no multiple is refused. The alternative is to refuse every range whose ends aren't multiples.
 
 ## Rules that must always hold
 1. After every step, the integrator is inside its clamp.
-2. The motor is never sent a command outside the output range.
+2. The motor is never sent a command outside the output range, with or without `--resolution`.
 3. When the output saturates, the integrator is reduced by the excess times the back-calculation gain, as far as its clamp allows. Otherwise back-calculation leaves it alone.
 4. No product or sum in the controller overflows 64 bits, whatever the gains and speeds.
 5. Every right shift rounds half away from zero.
@@ -13,6 +13,7 @@ None.
 7. The same inputs and seed give the same traces, in later versions too, since developers save their seeds.
 8. A report passes exactly when no figure fails, on any target of any seed. Every step counts, however long the run.
 9. A seed gives the same figures alone as among others, and a report's picture is byte for byte that of a plain run of the worst seed.
+10. With `--resolution`, every command that the motor gets is a whole multiple of it.
 
 ## Other rules
 - If back-calculation would take the integrator out of its clamp, the clamp wins, and the integrator stops at its edge.
@@ -32,10 +33,19 @@ None.
 - The load's and the friction's peaks come about every 0.7 times `--slowness`, counting the small ones, and their full swings about every 1.3 times.
 - Any `--slowness` of a step or more is accepted. One step can move the load by about 8 times `--load` over the slowness in steps, so at a few steps it's plain noise.
 - The inertia and the rate are from 1e-12 to 1e12, the load and the friction at most 1e12, and a run at most 10^12 steps, which keeps the floating-point motor and the noise finite.
-- The summary rounds the limits and the integrator to five significant digits, or to a whole number if that has more.
+- The summary rounds the limits, the resolution and the integrator to five significant digits, or to a whole number if that has more.
 - An option that's given twice takes its last value.
 - The summary's speed error is over the whole run, so it includes the climbs to each new target.
 - A clamp or an output limit isn't drawn if it's more than four times as far from zero as its signal ever gets.
+
+### A coarse drive
+- `--resolution` is a number in the signal format, and has to be above zero. It applies to plain runs and to reports.
+- The motor gets the multiple of the resolution that's nearest to the command, among those in the output range, with a half going away from zero.
+- A resolution with no multiple in the output range is refused, with exit code 2. One multiple is enough, even if it's zero.
+- The multiples are of the resolution's word. In Q16.16, 0.1 is a little over a tenth, so with `--output-range 1` the highest level is 0.90005.
+- The controller knows nothing of the rounding, and nothing is carried over to the next step. The integrator, the saturation counts and the marks follow from the command before it's rounded.
+- The picture's command trace shows what the motor got. The dashed lines stay at the output range, so a saturated trace can stop short of them.
+- The line about the signals ends with the resolution whenever it's given, even as `raw:1`.
 
 ### Reports
 - `--band`, `--seeds` and the three `--max-` limits are refused without `--report`, and `--report` is refused without `--band`.
