@@ -93,7 +93,7 @@ fn signal_values(sample: Sample) -> List<(Text, F64)> {
   [
     ("target", F64(sample.target) / F64(one)),
     ("speed", sample.speed),
-    ("command", F64(sample.command) / F64(one)),
+    ("command", F64(sample.sent) / F64(one)),
     ("integrator", F64(sample.integrator) / F64(one)),
     ("load", sample.torques.load),
     ("friction", sample.torques.friction),
@@ -108,6 +108,22 @@ test "every trace shows its signal's value at every step" {
   for step, (_, value) in samples {
     drawn = points.last_where(point => point.x < middle_of(step, setup)) else panic("it's blank")
     expect (drawn.y - value).abs() < 0.002
+  }
+}
+
+test "a coarse drive's trace is on its levels, and the marks and limits are the controller's" {
+  // The command is beyond its range of -1 to 1 at times, and 0.875 is the last level inside it.
+  setup = Setup { ..stormy_setup(2), targets: [one, -one / 2], resolution: 7 * one / 8 }
+  picture = svg(record(setup, 600))
+  points = read_trace(picture, "command")
+  marks = shapes(picture, "saturated-high")
+  expect not marks.is_empty() and dashed_lines(panel_titled(picture, "Command")) == [-1.0, 1.0]
+  for step, sample in all_samples(setup) {
+    x = middle_of(step, setup)
+    level = if Int(sample.command).abs() < 7 * one / 16 { 0 } else { Int(sample.command).sign() }
+    drawn = points.last_where(point => point.x < x) else panic("it's blank")
+    expect (drawn.y - 0.875 * F64(level)).abs() < 0.002
+    expect marks.any(box => box[0].x < x < box[1].x) == (sample.saturation == :high)
   }
 }
 

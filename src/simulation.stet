@@ -2,6 +2,7 @@
 import ./controller {
   Controller, Saturation, Tuning, after_integrating, limited, scaled, wanted_command,
 }
+import ./drive { Resolution, has_level, nearest_level }
 import ./fixed { Word }
 import ./motor { Disturbance, Motor, Positive, Torques }
 import ./q_format { QFormat, in_words }
@@ -18,7 +19,11 @@ pub data Setup {
   disturbance: Disturbance,
   rate: Positive,  // in steps a second
   steps: Steps,
-} where targets.size > 0, gain_format.fraction_bits == tuning.gain_bits
+  resolution: Resolution? = none,  // With none, the motor gets every bit of the command.
+}
+  where targets.size > 0,
+    gain_format.fraction_bits == tuning.gain_bits,
+    if resolution is some(spacing) { has_level(tuning.output, spacing) }
 
 pub fn Setup.seconds(self) -> F64 { F64(@steps) / @rate }
 
@@ -66,7 +71,8 @@ pub data Sample {
   target: Word,
   speed: F64,
   reading: Reading,
-  command: Word,
+  command: Word,  // as the controller worked it out
+  sent: Word,     // what the motor got, after the drive's rounding
   integrator: Word,
   saturation: Saturation?,
   torques: Torques,
@@ -94,7 +100,7 @@ pub spec fn is_on_schedule(sample: Sample, setup: Setup, step: Int) -> Bool {
 // The speed that a step's command and torques leave the motor at. Only claims use this.
 fn speed_after(sample: Sample, setup: Setup) -> F64 {
   var motor = Motor { inertia: setup.inertia, speed: sample.speed }
-  motor.advance(setup.signal_format.value(sample.command), sample.torques, 1.0 / setup.rate)
+  motor.advance(setup.signal_format.value(sample.sent), sample.torques, 1.0 / setup.rate)
   motor.speed
 }
 
@@ -161,15 +167,20 @@ pub fn Simulation.step(edit self) -> Sample? {
   speed = @motor.speed
   reading = read_speed(speed, format)
   output = @controller.step(target, reading.word)
+  sent = match @setup.resolution {
+    some(resolution) => nearest_level(output.command, resolution, @setup.tuning.output)
+    none => output.command
+  }
 
   torques = @setup.disturbance.at(@steps_done)
-  @motor.advance(format.value(output.command), torques, 1.0 / @setup.rate)
+  @motor.advance(format.value(sent), torques, 1.0 / @setup.rate)
 
   sample = Sample {
     target,
     speed,
     reading,
     command: output.command,
+    sent,
     integrator: @controller.integrator,
     saturation: output.saturation,
     torques,

@@ -27,14 +27,14 @@ test "the same seed gives the same run, and another seed gives another" (seed: u
   expect samples != all_samples(stormy_setup(seed +% 1))
 }
 
-test "the motor is driven by the command that's reported" (seed: u64) {
-  samples = all_samples(stormy_setup(seed))
+test "the motor is driven by the command that's reported as sent" (seed: u64) {
+  samples = all_samples(Setup { ..stormy_setup(seed), resolution: each(none, one / 4) })
   for step in 1..samples.size {
     before = samples[step - 1]
     speed = samples[step].speed
     if speed == 0.0 { continue }
     friction = if speed > 0.0 { before.torques.friction } else { -before.torques.friction }
-    torque = F64(before.command) / F64(one) - before.torques.load - friction
+    torque = F64(before.sent) / F64(one) - before.torques.load - friction
     expect (speed - before.speed - torque * 0.001 / 0.1).abs() < 1e-12
   }
 }
@@ -107,7 +107,8 @@ test "the controller acts on the word that's nearest to the speed" (seed: u64) {
 
 // "One step" from README.md, with the numbers of `drive_setup` written out.
 test "a whole run agrees with a plain model of the loop" (seed: u64) {
-  setup = drive_setup(seed)
+  // Both ends of the output range are levels at 400. At 480, -800 is nearest to one outside it.
+  setup = Setup { ..drive_setup(seed), resolution: each(none, 400, 480) }
   samples = all_samples(setup)
   var speed = 0.0, integrator = 0
   for step, sample in samples {
@@ -123,13 +124,32 @@ test "a whole run agrees with a plain model of the loop" (seed: u64) {
     expect (sample.saturation == :high) == (demand > 4000)
     expect (sample.saturation == :low) == (demand < -800)
 
+    sent = match setup.resolution {
+      none => command
+      some(400) => 400 * nearest(F64(command) / 400.0)
+      some(_) => max(480 * nearest(F64(command) / 480.0), -480)
+    }
+
+    expect sample.sent == sent
+
     // A torque of 1 adds 0.05 to the speed in a step.
-    speed = sample.speed + 0.05 * (F64(command) / 4.0 - sample.torques.load)
+    speed = sample.speed + 0.05 * (F64(sent) / 4.0 - sample.torques.load)
     braking = 0.05 * sample.torques.friction
     speed = if speed > 0.0 { max(speed - braking, 0.0) } else { min(speed + braking, 0.0) }
   }
 
   expect Saturation.all.all(side => samples.any(sample => sample.saturation == side))
+}
+
+test "a resolution of one word changes no step" (seed: u64) {
+  expect all_samples(Setup { ..drive_setup(seed), resolution: 1 }) == all_samples(drive_setup(seed))
+}
+
+test "commands that are too small for the drive never add up to a level" {
+  calm = calm_setup()
+  tuning = Tuning { ..calm.tuning, proportional: one, integral: 0 }
+  samples = all_samples(Setup { ..calm, tuning, targets: [4], resolution: 10 })
+  expect samples.all(sample => sample.command == 4 and sample.sent == 0 and sample.speed == 0.0)
 }
 
 fn nearest(value: F64) -> Int { value.round().to_int() else panic("{value} is too large") }
