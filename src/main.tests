@@ -68,6 +68,7 @@ test "a bad option is named, and ends the run with 2" with scenarios {
       ("--load", "-1"),
       ("--rate", "1e300"),
       ("--steps", "0"),
+      ("--resolution", "fine"),
     ] {
       result = run_command("{name} {value}")
       expect result.exit_code == 2 and result.stdout == "" and result.stderr.contains(name)
@@ -301,5 +302,47 @@ test "a report whose picture is lost ends with 1, whatever the verdict" with sce
     expect result.exit_code == 1 and result.stdout == usual.stdout
     expect result.stderr.starts_with("torture: \"worst.svg\": ")
     expect result.stderr.ends_with(usual.stderr) and read_file("worst.svg") is none
+  })
+}
+
+test "the line about the signals ends with the resolution, in the summary and the picture"
+    with scenarios {
+  (options, line) = each(
+    (
+      "--signal-format Q16.0 --clamp 0..800 --output-range 0..1000 --target 500 --resolution 125",
+      "Signals in Q16.0: clamp 0 to 800, output 0 to 1000, resolution 125",
+    ),
+    (
+      "--resolution 0.1",
+      "Signals in Q16.16: clamp -0.8 to 0.8, output -0.95 to 0.95, resolution 0.10001",
+    ),
+    (
+      "--resolution raw:1",
+      "Signals in Q16.16: clamp -0.8 to 0.8, output -0.95 to 0.95, resolution 0.000015259",
+    ),
+  )
+
+  with_tool(() => {
+    result = run_command("--steps 20 {options}")
+    expect result.exit_code == 0 and result.stderr.lines()[1] == line
+    expect result.stdout.contains(">{line}</text>")
+  })
+}
+
+test "a resolution of raw:1 changes nothing else in the picture or the summary" with scenarios {
+  with_tool(() => {
+    plain = run_command("--steps 500")
+    finest = run_command("--steps 500 --resolution raw:1")
+    expect finest.stdout.replace(", resolution 0.000015259", "") == plain.stdout
+    expect finest.stderr.replace(", resolution 0.000015259", "") == plain.stderr
+  })
+}
+
+test "a resolution that no drive could have is refused" with scenarios {
+  (range, resolution) = each(("1", "0"), ("1", "-0.25"), ("0.3..0.4", "0.25"))
+  mode = each("", "--report --band 0.1")
+  with_tool(() => {
+    result = run_command("--output-range {range} --resolution {resolution} {mode}")
+    expect result.exit_code == 2 and result.stdout == "" and result.stderr.contains("--resolution")
   })
 }

@@ -1,6 +1,7 @@
 // The command line, and how it becomes a setup and a report's criteria in fixed point.
 import cli
 import ./controller { Limits, Tuning }
+import ./drive { Resolution, has_level }
 import ./fixed { Word }
 import ./motor { Disturbance, Positive, Strength }
 import ./q_format { Number, QFormat }
@@ -17,6 +18,8 @@ pub data Options {
   signal_format: QFormat = q16_16,  // format of the speeds, the command and the integrator
   clamp: Range = :around_zero(:real(0.8)),  // the integrator's clamp
   output: Range = :around_zero(:real(0.95)),  // the command's range
+  // the distance between the drive's levels: the motor gets the nearest one in the command's range
+  resolution: Number?,
   // speeds to hold in turn
   target: Targets = Targets { speeds: [:real(0.8), :real(0.3), :real(-0.6), :real(0.4)] },
   inertia: Positive = 0.15,    // seconds that a torque of 1 takes to add 1 to the speed
@@ -36,6 +39,7 @@ pub Options is cli.Cli {
   signal_format as "--signal-format Qm.n",
   clamp as "--clamp RANGE",
   output as "--output-range RANGE",
+  resolution as "--resolution NUMBER",
   target as "--target NUMBERS",
   rate as "--rate HZ"
 }
@@ -159,6 +163,7 @@ pub fn Options.setup(self) -> Setup uses nothing {
     disturbance: Disturbance { load: @load, friction: @friction, slowness, seed: @seed },
     rate: @rate,
     steps: @steps,
+    resolution: @resolution.map(number => resolution_word(number, @signal_format, tuning.output)),
   }
 }
 
@@ -264,6 +269,21 @@ fn nonnegative_word(name: Str, number: Number, format: QFormat) -> Word {
   encoded = word(name, number, format)
   if encoded < 0 { fail BadOption { name, problem: "{number} is negative" } }
   encoded
+}
+
+fn resolution_word(number: Number, format: QFormat, output: Limits) -> Resolution {
+  name = "--resolution"
+  resolution = nonnegative_word(name, number, format)
+  if resolution == 0 { fail BadOption { name, problem: "has to be above zero" } }
+
+  // Such a drive would break rule 2 or rule 10, whatever it sent.
+  if not has_level(output, resolution) {
+    problem = "{number} has no multiple in --output-range: "
+      + "in words, it's {resolution}, and the range is {output.low} to {output.high}"
+    fail BadOption { name, problem }
+  }
+
+  resolution
 }
 
 fn limits(name: Str, range: Range, format: QFormat) -> Limits {

@@ -6,7 +6,7 @@ test "each option reaches its own place in the setup, in its own format" {
   setup = setup_for(
     "--gain-format Q4.12 --kp 2.5 --ki raw:7 --kb 0.25 --signal-format Q12.4 --clamp 10 "
       + "--output-range -3..raw:800 --target 100,-0.5 --inertia 2e-5 --load 3 --friction 4 "
-      + "--slowness 250ms --seed 9 --rate 16000 --steps 77"
+      + "--slowness 250ms --seed 9 --rate 16000 --steps 77 --resolution 1.53"
   )
   expect setup == Setup {
     tuning: Tuning {
@@ -24,6 +24,7 @@ test "each option reaches its own place in the setup, in its own format" {
     disturbance: Disturbance { load: 3.0, friction: 4.0, slowness: 4000.0, seed: 9 },
     rate: 16000.0,
     steps: 77,
+    resolution: 24,
   }
 }
 
@@ -46,6 +47,30 @@ test refusal {
   "--kp -1"                           => "--kp -1 is negative"
   "--ki raw:-1"                       => "--ki raw:-1 is negative"
   "--clamp raw:1..raw:0"              => "--clamp raw:1..raw:0 has its low end above its high end"
+}
+
+test "a resolution follows the usual rules, and has to be above zero" {
+  (number, problem) = each(
+    ("0", "has to be above zero"),
+    ("-0", "has to be above zero"),
+    ("raw:0", "has to be above zero"),
+    ("-0.25", "-0.25 is negative"),
+    ("raw:-1", "raw:-1 is negative"),
+    ("8", "8 doesn't fit in Q4.4, which holds -8 to 7.9375"),
+    ("0.01", "0.01 rounds to 0 in Q4.4, whose step is 0.0625"),
+  )
+
+  expect refusal("--signal-format Q4.4 --resolution {number}") == "--resolution {problem}"
+}
+
+test "a resolution needs just one multiple in the output range" {
+  drive = "--signal-format Q12.4 --resolution 10 --output-range"
+  expect refusal("{drive} {each("1", "0..0", "1..10", "10..19", "-19..-10", "9..11")}")
+    == "accepted"
+  expect refusal("{drive} 11..19")
+    == "--resolution 10 has no multiple in --output-range: "
+      + "in words, it's 160, and the range is 176 to 304"
+  expect refusal("{drive} {each("-9..-1", "5..5", "raw:1..raw:159")}").contains("has no multiple")
 }
 
 expect Range.read(each("", "1..", "..1", "1..2..3", "a")) is none

@@ -26,11 +26,16 @@ pub fn settings(setup: Setup) -> List<Text> {
   ]
   clamp = limits_text(tuning.clamp, setup.signal_format)
   output = limits_text(tuning.output, setup.signal_format)
+  resolution = match setup.resolution {
+    some(word) => ", resolution {brief(setup.signal_format.value(word))}"
+    none => ""
+  }
+
   disturbance = setup.disturbance
   slowness = brief(disturbance.slowness / setup.rate)
   [
     "Gains in {setup.gain_format}: {gains.join(", ")}",
-    "Signals in {setup.signal_format}: clamp {clamp}, output {output}",
+    "Signals in {setup.signal_format}: clamp {clamp}, output {output}{resolution}",
     "Motor: inertia {setup.inertia}, load up to {disturbance.load}, "
       + "friction up to {disturbance.friction}, slowness {slowness} s, seed {disturbance.seed}",
   ]
