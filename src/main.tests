@@ -131,10 +131,11 @@ test "whatever keeps the picture from being saved, no time is spent on the run" 
 }
 
 // Also checks that the summary and the picture are those of a plain run of the worst seed.
-fn expect_report(run: Str, judging: Str, exit_code: u8, lines: Str) {
+fn expect_report(run: Str, judging: Str, exit_code: u8, lines: Str, summary_has: Str = "") {
   with_tool(() => {
     worst_seed = lines.trim_end().cut_last(' ').1 else panic("a report ends with its worst seed")
     plain = run_command("{run} --seed {worst_seed}")
+    expect plain.stderr.contains(summary_has)
     expected = CommandResult { exit_code, stdout: lines, stderr: plain.stderr }
     expect run_command("{run} --report {judging}") == expected
     expect run_command("{run} --report {judging} -o worst.svg") == expected
@@ -345,4 +346,139 @@ test "a resolution that no drive could have is refused" with scenarios {
     result = run_command("--output-range {range} --resolution {resolution} {mode}")
     expect result.exit_code == 2 and result.stdout == "" and result.stderr.contains("--resolution")
   })
+}
+
+test "a coarse drive stops short of its target, from either side" with scenarios {
+  expect_report(
+    "--signal-format Q16.0 --load 0 --friction 0 --inertia 0.1 --rate 10 --kp 0.5 --ki 0 "
+      + "--kb 0 --clamp 0 --output-range 1000 --target 100,0 --steps 12 --resolution 10",
+    "--band 0",
+    exit_code: 0,
+    lines: """
+      Target 1: overshoot 0, seed 1
+      Target 1: settling 0.4 s, seed 1
+      Target 1: held error 10, seed 1
+      Target 2: overshoot 0, seed 1
+      Target 2: settling 0.4 s, seed 1
+      Target 2: held error 10, seed 1
+      PASS: 0 of 1 failed, worst seed 1
+
+      """,
+    summary_has: "output -1000 to 1000, resolution 10",
+  )
+}
+
+test "a coarse drive that stops outside the band never settles" with scenarios {
+  expect_report(
+    "--signal-format Q16.0 --load 0 --friction 0 --inertia 0.1 --rate 10 --kp 0.5 --ki 0 "
+      + "--kb 0 --clamp 0 --output-range 1000 --target 95 --steps 8 --resolution raw:20",
+    "--band 10",
+    exit_code: 3,
+    lines: """
+      Target 1: overshoot 0, seed 1
+      Target 1: settling never, seed 1, FAIL
+      Target 1: held error 15, seed 1
+      FAIL: 1 of 1 failed, worst seed 1
+
+      """,
+    summary_has: "resolution 20",
+  )
+}
+
+test "saturation and the integrator follow the command before it's rounded" with scenarios {
+  expect_report(
+    "--signal-format Q16.0 --load 0 --friction 0 --inertia 0.1 --rate 10 --kp 0.5 --ki 0.25 "
+      + "--kb 1 --clamp 100 --output-range 75 --target 104 --steps 16 --resolution 25",
+    "--band 10",
+    exit_code: 0,
+    lines: """
+      Target 1: overshoot 46, seed 1
+      Target 1: settling 0.6 s, seed 1
+      Target 1: held error 4, seed 1
+      PASS: 0 of 1 failed, worst seed 1
+
+      """,
+    summary_has: "Saturated on 1 of 16 steps",
+  )
+}
+
+test "a tuning that passes on a fine drive can fail on a coarse one" with scenarios {
+  expect_report(
+    "--target 0.8,0.3 --steps 2000 --load 0.6 --kb 0.1 --output-range 1 --resolution 0.25",
+    "--seeds 20 --band 0.1 --max-overshoot 0.09 --max-held-error 0.05",
+    exit_code: 3,
+    lines: """
+      Target 1: overshoot 0.050552, seed 5
+      Target 1: settling 0.246 s, seed 9
+      Target 1: held error 0.050552, seed 5, FAIL
+      Target 2: overshoot 0.050812, seed 9
+      Target 2: settling 0.102 s, seed 17
+      Target 2: held error 0.051651, seed 17, FAIL
+      FAIL: 3 of 20 failed, worst seed 17
+
+      """,
+    summary_has: "resolution 0.25",
+  )
+}
+
+test "a resolution of raw:1 gives the report that no resolution does" with scenarios {
+  expect_report(
+    "--target 0.8,0.3 --steps 2000 --load 0.6 --kb 0.1 --resolution raw:1",
+    "--seeds 20 --band 0.1 --max-overshoot 0.09 --max-settling 300ms",
+    exit_code: 0,
+    lines: """
+      Target 1: overshoot 0.045929, seed 5
+      Target 1: settling 0.276 s, seed 9
+      Target 1: held error 0.045929, seed 5
+      Target 2: overshoot 0.046066, seed 9
+      Target 2: settling 0.109 s, seed 17
+      Target 2: held error 0.046371, seed 17
+      PASS: 0 of 20 failed, worst seed 17
+
+      """,
+    summary_has: "resolution",
+  )
+}
+
+test "a drive that only pushes, with nine levels" with scenarios {
+  expect_report(
+    "--gain-format Q4.12 --kp 2.5 --ki raw:164 --kb 0.02 --signal-format Q16.0 "
+      + "--clamp 0..800 --output-range 0..1000 --target 3000,1200,2400 --inertia 0.08 "
+      + "--load 300 --friction 600 --slowness 1.5s --seed 3 --rate 10000 --steps 60000 "
+      + "--resolution 125",
+    "--band 30",
+    exit_code: 0,
+    lines: """
+      Target 1: overshoot 53, seed 3
+      Target 1: settling 0.3593 s, seed 3
+      Target 1: held error 17, seed 3
+      Target 2: overshoot 58, seed 3
+      Target 2: settling 0.3548 s, seed 3
+      Target 2: held error 16, seed 3
+      Target 3: overshoot 89, seed 3
+      Target 3: settling 0.1707 s, seed 3
+      Target 3: held error 17, seed 3
+      PASS: 0 of 1 failed, worst seed 3
+
+      """,
+    summary_has: "output 0 to 1000, resolution 125",
+  )
+}
+
+// Worked by hand. The command is always at its limit of 95, and the motor gets 90 and not 100.
+test "a saturated command isn't rounded out of the output range" with scenarios {
+  expect_report(
+    "--signal-format Q16.0 --load 0 --friction 0 --inertia 0.1 --rate 10 --kp 1 --ki 0 --kb 0 "
+      + "--clamp 0 --output-range 95 --target {each(1000, -1000)} --steps 2 --resolution 10",
+    "--band 1000",
+    exit_code: 0,
+    lines: """
+      Target 1: overshoot 0, seed 1
+      Target 1: settling 0 s, seed 1
+      Target 1: held error 910, seed 1
+      PASS: 0 of 1 failed, worst seed 1
+
+      """,
+    summary_has: "Saturated on 2 of 2 steps",
+  )
 }

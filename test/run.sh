@@ -80,6 +80,14 @@ for format in Q32.0 Q1.31; do
     --target $most,raw:-2147483648
 done
 
+# At the ends of the widest range, the nearest multiple of a resolution may not fit in a word.
+for resolution in raw:2 raw:3 raw:1073741825 $most; do
+  expect_exit 0 "$PROGRAM" --signal-format Q32.0 --kp $most --clamp 0 --inertia 1e6 \
+    --output-range raw:-2147483648..$most --target $most,raw:-2147483648 --resolution $resolution
+  expect_text err '2,000 high, 2,000 low'
+  expect_text err "resolution ${resolution#raw:}"
+done
+
 # A report that can't be written gives 1, for a pass or a fail, and its picture is still saved.
 to_full_disk() { "$@" > /dev/full; }
 to_closed_pipe() {
@@ -118,3 +126,4 @@ expect_text err "--kp 6 doesn't fit in Q1.15"
 
 expect_exit 0 "$PROGRAM" --help
 expect_text out usage
+expect_text out '--resolution NUMBER'
