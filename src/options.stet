@@ -130,6 +130,12 @@ pub fn Options.setup(self) -> Setup uses nothing {
     }
   }
 
+  // The drive is coarse only if a resolution was given, and then it has that one.
+  claim if succeeds { (result.resolution is none) == (@resolution is none) }
+  claim if succeeds and result.resolution is some(resolution) and @resolution is some(number) {
+    is_word_for(resolution, number, @signal_format)
+  }
+
   // The motor, its disturbances and the run's length are the ones that were given.
   claim if succeeds {
     identical(result.inertia, @inertia)
@@ -272,6 +278,9 @@ fn nonnegative_word(name: Str, number: Number, format: QFormat) -> Word {
 }
 
 fn resolution_word(number: Number, format: QFormat, output: Limits) -> Resolution {
+  // It's refused only if its word isn't above zero, or the drive would have no level to send.
+  claim succeeds == (format.encode(number) returns given and given > 0 and has_level(output, given))
+
   name = "--resolution"
   resolution = nonnegative_word(name, number, format)
   if resolution == 0 { fail BadOption { name, problem: "has to be above zero" } }

@@ -2,7 +2,7 @@
 import ./controller {
   Controller, Saturation, Tuning, after_integrating, limited, scaled, wanted_command,
 }
-import ./drive { Resolution, has_level, nearest_level }
+import ./drive { Resolution, has_level, is_nearest_level, nearest_level }
 import ./fixed { Word }
 import ./motor { Disturbance, Motor, Positive, Torques }
 import ./q_format { QFormat, in_words }
@@ -90,6 +90,12 @@ pub spec fn follows_control_law(sample: Sample, tuning: Tuning, integrator: Int)
       == limited(after_integrating(tuning, integrator, error) - reduction, tuning.clamp)
 }
 
+// What the motor gets depends only on this step's command.
+spec fn follows_drive(sample: Sample, setup: Setup) -> Bool {
+  resolution = setup.resolution else return sample.sent == sample.command
+  is_nearest_level(sample.sent, sample.command, resolution, setup.tuning.output)
+}
+
 // The target and the torques that belong to this step of the run, which counts from zero.
 pub spec fn is_on_schedule(sample: Sample, setup: Setup, step: Int) -> Bool {
   0 <= step < setup.steps
@@ -120,6 +126,7 @@ pub spec fn is_run_of(samples: [Sample], setup: Setup) -> Bool {
       and identical(sample.speed, speed_before(step, samples, setup))
       and is_reading_of(sample.reading, sample.speed, setup.signal_format)
       and follows_control_law(sample, setup.tuning, integrator_before(step, samples, setup))
+      and follows_drive(sample, setup)
   }
 }
 
@@ -153,6 +160,12 @@ pub fn Simulation.step(edit self) -> Sample? {
   claim if result is some(sample) {
     @setup.tuning.clamp.low <= sample.integrator <= @setup.tuning.clamp.high
       and @setup.tuning.output.low <= sample.command <= @setup.tuning.output.high
+      and @setup.tuning.output.low <= sample.sent <= @setup.tuning.output.high
+  }
+
+  // Rule 10: the motor only gets whole multiples of the resolution.
+  claim if result is some(sample) and @setup.resolution is some(resolution) {
+    sample.sent % resolution == 0
   }
 
   // What's reported is the run's next step, so all of the type's claims apply to it.
