@@ -141,8 +141,10 @@ pub fn record(setup: Setup, max_columns: Int) -> Recording uses nothing {
     invariant columns.size == if step == 0 { 0 } else { (step - 1) / steps_per_column + 1 }
     invariant flags_every_saturation(columns, steps_per_column, simulation.samples)
 
-    // No flag is set without cause, on either side.
+    // No flag is set without cause, on the high side.
     invariant flags_only_saturation(columns, steps_per_column, simulation.samples, :high)
+
+    // Nor on the low side.
     invariant flags_only_saturation(columns, steps_per_column, simulation.samples, :low)
 
     add_step(edit columns, step / steps_per_column, Column.of(sample, setup))

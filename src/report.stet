@@ -159,8 +159,12 @@ pub fn judge(setup: Setup, criteria: Criteria) -> Report uses nothing {
   spec var runs: [Measurement] = []
 
   for count in 0..criteria.seeds {
+    // Each seed so far has had its own run.
     invariant runs.size == count, are_runs_of(runs, setup, criteria.band)
+
+    // A finding may be replaced, but none is added or dropped.
     invariant lists_every_figure(findings, setup.targets.size)
+
     invariant if count == 0 {
       worst_seed == first_seed and worst.failed_figures == 0 and worst.held_error == 0
     } else {
