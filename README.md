@@ -48,6 +48,15 @@ With `--kb 0.1` it passes. The figures come from the speeds that the controller 
 
 The worst seed has the most failed figures. Ties go to the largest held error, and then to the lowest seed. It's run once more, for its usual summary on standard error and its usual picture in `--out`. So a report takes about as long as `--seeds` plain runs and one more, and its memory doesn't grow with the steps or the seeds.
 
+## A coarse drive
+A cheap drive has far fewer levels than the signal format has words, so a loop can stop short of its target, or hunt between two levels. `--resolution` is the distance between those levels, for a plain run or a report. It's a number in the signal format, above zero.
+
+The motor gets the nearest whole multiple of it, with a half going away from zero. At a resolution of 10, a command of 24 is sent as 20, 25 as 30, -25 as -30 and 4 as 0.
+
+- **The controller knows nothing of it,** and nothing is carried over to the next step. The integrator, the saturation counts and the marks follow from the command before it's rounded. The picture's command trace shows what the motor got.
+- **The output range still holds.** If the nearest multiple is outside it, the motor gets the nearest one inside. So with `--output-range 95 --resolution 10`, a command of 95 is sent as 90. A range that holds no multiple is refused.
+- **It's worked in words,** so `raw:1` changes no step. In Q16.16, 0.1 becomes 0.10001, and ten of those are beyond a range of 1, which leaves 0.90005 as the highest level. The summary and the picture give the resolution that was used.
+
 ## One step
 `n` is the number of fraction bits in the gains, and `>>` rounds half away from zero. `ki` and `kb` apply once a step, so divide a per-second gain by `--rate`.
 
@@ -56,6 +65,8 @@ The worst seed has the most failed figures. Ties go to the largest held error, a
     demand     = (kp * error >> n) + integrator
     command    = demand, held to the output range
     integrator = clamp(integrator - (kb * (demand - command) >> n))
+
+The motor gets `command`, or with `--resolution` its nearest level.
 
 If the last product wouldn't fit in 64 bits, it would cross the whole clamp. The controller sees that before it multiplies, and goes straight to the clamp's edge. Firmware needs the same test at such gains.
 
@@ -70,12 +81,13 @@ If the last product wouldn't fit in 64 bits, it would cross the whole clamp. The
 **A whole run,** for any setup, from its first step to its last:
 - Each step starts where the one before it ended. The command, the integrator and the saturation that it reports are those of "One step", so all of the above holds for them.
 - The controller reads the motor's speed rounded to the nearest word, or full scale if that word is beyond the signal format.
-- The motor is moved by the command and the torques that are reported, for one step's time. Each step gets the target for its share of the run, and the torques for its own number.
+- What's sent to the motor is inside the output range. Without a resolution, it's the command itself. With one, it's the whole multiple in that range that's nearest to the step's command, with a half going away from zero.
+- The motor is moved by what's sent and by the torques that are reported, for one step's time. Each step gets the target for its share of the run, and the torques for its own number.
 - Friction never reverses the rotor or speeds it up. This assumes a friction from 0 to 1e12 and a speed under 1e55, and it's only tested that a run stays within those.
 - The counts of steps that saturated, ended at the clamp or read a clipped speed are exact.
 - The stretches of steps that are chosen for marking cover every saturated step, on its own side. They cover another step only if it shares a column with such a step. This proof stops before the stretches become pixels.
 
-**The options:** if they're accepted, each gain, limit and target is the word that was given, or the one nearest to its value, in its own format. A number is never turned into a word if its format can't hold it, or if it isn't zero but would round to zero. The inertia, the strengths, the seed, the rate and the length are passed on unchanged. These proofs start after the text has been split up and read as numbers.
+**The options:** if they're accepted, each gain, limit and target, and any resolution, is the word that was given, or the one nearest to its value, in its own format. A number is never turned into a word if its format can't hold it, or if it isn't zero but would round to zero. A run has a resolution only if one was given. A resolution that its format accepts is refused exactly when it isn't above zero, or has no multiple in the output range. The inertia, the strengths, the seed, the rate and the length are passed on unchanged. These proofs start after the text has been split up and read as numbers.
 
 **A report,** for any setup and limits:
 - Each target's four figures are those in the table above, over every step of its share, and every step is in a share.
@@ -88,17 +100,17 @@ If the last product wouldn't fit in 64 bits, it would cross the whole clamp. The
 
 These proofs stop before the figures become text.
 
-The proofs about a run, the options and a report cover the calls that return. Only the controller is proved never to panic.
+The proofs about a run, the options and a report cover the calls that return. Only the controller and the drive's rounding are proved never to panic.
 
 ## What's only tested
 - Reading the command line, that valid options are accepted, turning `--slowness` and `--max-settling` into steps, and that `--out` is tried first.
 - The motor's equation, and turning a word into the value that the motor and the picture get.
 - That the load and the friction are smooth and within their strengths, and how far apart their peaks are.
-- The picture, by reading the SVG back: each step's values and each column's extremes, the marks' place, size and color, the dashed limits, the time axis, the legends, that no trace hides another, and that columns are shared only above 5,000 steps.
-- The summary's wording, that it prints each count in its place, its range for the integrator and its speed error.
+- The picture, by reading the SVG back: each step's values and each column's extremes, that the command trace is what the motor got, the marks' place, size and color, the dashed limits, the time axis, the legends, that no trace hides another, and that columns are shared only above 5,000 steps.
+- The summary's wording, that it prints each count in its place, its resolution, its range for the integrator and its speed error.
 - A report's wording, its rounding and its FAIL marks, and that its summary and picture are byte for byte those of a plain run.
 - That the same options and seed give the same bytes. The tests keep some seeds' torques, and checksums of the three pictures above, so they notice a change that alters those runs. The compiler also checks that setting up, running, judging and drawing use no clock, file or unseeded randomness.
 
 ## What's checked at run time
 - The options' ranges, on every run. A bad one ends it with exit code 2.
-- Any index, sum or conversion outside the controller that the compiler couldn't prove safe. A failure would stop the program with exit code 101.
+- Any index, sum or conversion outside the controller and the drive's rounding that the compiler couldn't prove safe. A failure would stop the program with exit code 101.
