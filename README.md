@@ -71,6 +71,8 @@ The motor gets `command`, or with `--resolution` its nearest level.
 If the last product wouldn't fit in 64 bits, it would cross the whole clamp. The controller sees that before it multiplies, and goes straight to the clamp's edge. Firmware needs the same test at such gains.
 
 ## What's proved
+These rules are about your numbers after they're rounded to words or steps, which can loosen a limit. In Q4.4, `--output-range 0.97` lets the command reach 1. In Q16.0, an overshoot of 50 passes `--max-overshoot 49.5`.
+
 **The controller,** for all gains, limits and speeds that fit in 32 bits:
 - After every step, the integrator is inside its clamp, and the command is inside the output range.
 - The controller gives exactly the results above, as if its integers had no limit. So saturation reduces the integrator by the excess times `kb`, as far as the clamp allows.
@@ -85,25 +87,30 @@ If the last product wouldn't fit in 64 bits, it would cross the whole clamp. The
 - The motor is moved by what's sent and by the torques that are reported, for one step's time. Each step gets the target for its share of the run, and the torques for its own number.
 - Friction never reverses the rotor or speeds it up. This assumes a friction from 0 to 1e12 and a speed under 1e55, and it's only tested that a run stays within those.
 - The counts of steps that saturated, ended at the clamp or read a clipped speed are exact.
-- The stretches of steps that are chosen for marking cover every saturated step, on its own side. They cover another step only if it shares a column with such a step. This proof stops before the stretches become pixels.
+- Every saturated step is chosen for marking, as high or low. Another step is chosen only if it shares a column with one. Drawing the marks is only tested.
 
-**The options:** if they're accepted, each gain, limit and target, and any resolution, is the word that was given, or the one nearest to its value, in its own format. A number is never turned into a word if its format can't hold it, or if it isn't zero but would round to zero. A run has a resolution only if one was given. A resolution that its format accepts is refused exactly when it isn't above zero, or has no multiple in the output range. The inertia, the strengths, the seed, the rate and the length are passed on unchanged. These proofs start after the text has been split up and read as numbers.
+**The options,** once they've been read as numbers, and if they're accepted:
+- Each gain, limit and target, and any resolution, is the word that was given, or the one nearest to its value, in its own format.
+- A number is never turned into a word if its format can't hold it, or if it isn't zero but would round to zero.
+- A run has a resolution exactly when one was given. It's above zero, and has a multiple in the output range.
+- The inertia, the load, the friction, the seed, the rate and the number of steps are passed on unchanged.
 
 **A report,** for any setup and limits:
 - Each target's four figures are those in the table above, over every step of its share, and every step is in a share.
 - Each seed's figures come from a whole run that starts at rest, with nothing changed but the seed. So the other seeds can't affect them.
 - It passes exactly when no figure fails, on any target of any seed. So it never passes if any step was clipped.
-- Every figure of every target gets its worst value, and the lowest seed that had it. One of those values fails exactly when the report does.
+- Every figure of every target gets its worst value, and the lowest seed that had it. The report fails exactly when at least one of those values does.
 - The count of failed seeds and the worst seed are as described above. After a fail, the worst seed is one that failed.
 - The exit code is 0 for a pass and 3 for a fail, or 1 if a write failed. The picture is drawn from the setup that gave the worst seed its figures.
 - The band and the limits on overshoot and held error are the words for the numbers that were given. No limit is dropped or added, the number of seeds is unchanged, and these options are refused without `--report`.
 
-These proofs stop before the figures become text.
+Turning the figures and the verdict into text is only tested.
 
-The proofs about a run, the options and a report cover the calls that return. Only the controller and the drive's rounding are proved never to panic.
+Only the controller and the drive's rounding are proved never to crash. The rest is proved to be right whenever it gives an answer.
 
 ## What's only tested
 - Reading the command line, that valid options are accepted, turning `--slowness` and `--max-settling` into steps, and that `--out` is tried first.
+- That the command hands the accepted options to the run or the report, and passes on the report's exit code.
 - The motor's equation, and turning a word into the value that the motor and the picture get.
 - That the load and the friction are smooth and within their strengths, and how far apart their peaks are.
 - The picture, by reading the SVG back: each step's values and each column's extremes, that the command trace is what the motor got, the marks' place, size and color, the dashed limits, the time axis, the legends, that no trace hides another, and that columns are shared only above 5,000 steps.
