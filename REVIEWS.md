@@ -33,3 +33,35 @@ Each of these follows README.md or NOTES.md, but could hurt a user. The worst is
 4. **Limits are rounded to the nearest, so they can be looser than the ones given.** At `--rate 10`, a settling time of 0.4 s passes `--max-settling 350ms`. In Q16.0, an overshoot of 50 passes `--max-overshoot 49.5`. In Q4.4, `--output-range 0.97` becomes 1. The summary shows the output range that was used, but nothing shows a report's limits. Should they be rounded inward?
 
 5. **A thousands separator splits a target.** `--target 3,000` in Q16.0 runs the targets 3 and 0, and a report on them can pass, with 3000 never tried. The summary writes its own counts that way, and doesn't list the targets. Should a target such as `000` be refused?
+
+## 2027-01-07, a second look
+This looked where the review above didn't. **No bug found.** There are four more gaps for the owner to decide, below.
+
+### What was tried
+- 1,000 random reports under load and friction, against an independent model of the controller, the drive, the motor and the figures. It took only the torques from the program. Every verdict, worst seed and speed error agreed, and so did every line but two. Those were exact halves in a time's fifth digit: 0.118625 s prints as `0.11862 s`. No rule says which way that goes, and it can't change a verdict.
+- The same reports' pictures, read back through their axis labels. All six traces and the marks agreed in every column. 577 had shared columns, and the lengths included 5,000, 5,001 and 10,001 steps.
+- The noise: the first step of 100,000 seeds, whole runs of 5,000, seeds that differ in one high bit, and the steps just before 10^12. It stayed in bounds and as smooth as NOTES.md says. No seed repeated another, and the load and the friction were unrelated.
+- A `--slowness` of exactly one step at 158 rates, all accepted, and 36 ways to write a time.
+- Closed standard output and error, `--out` as `/dev/stderr`, `/dev/fd/3` or a folder, and a report appended to a log. A report that's interrupted never exits with 0.
+- Four pictures in a browser: one step, a brief saturation in 10 million steps, and very small and very large values.
+- Firmware that clamps once a step, which NOTES.md warns of. In the model, it gave the same worst overshoots in six tunings of 20 seeds each.
+- Memory stayed under 3 MB at 50 million steps, and at a million seeds.
+
+### For the owner to decide
+The worst is first. All but the last follow README.md or NOTES.md.
+
+6. **A report can pass without meeting most of `--load`, and doesn't say so.** Raising `--rate` to the firmware's own shortens the default 4,000 steps to 0.2 s, a quarter of `--slowness`. This passes with a load of twice what the drive can give, since the load never gets beyond 0.78. The summary still says `load up to 2`, and only the picture shows what it reached. With `--steps 80000` or `--seeds 20`, it fails:
+
+       tmp/main --report --target 0.1 --band 0.1 --max-held-error 0.05 --rate 20000 --load 2
+
+   Should a report give the load's peak, or warn of a run that's shorter than `--slowness`?
+
+7. **After a small change of target, overshoot can be measured on the wrong side.** The side comes from the share's first reading, which the load may already have pushed past the new target. Here the target steps up to 0.52, and the speed reaches 0.77. But the first reading was 0.539, so only dips count, and it prints `Target 2: overshoot 0.076401` and `PASS`. With 0.54 in place of 0.52, it prints 0.25833 and `FAIL`:
+
+       tmp/main --report --target 0.5,0.52 --steps 2000 --seed 17 --band 0.1 --max-overshoot 0.12
+
+   The first reading is above 0.52 for 119 of the first 400 seeds. Should both sides count when that reading is inside the band?
+
+8. **A second `--target` silently replaces the first.** `--target 0.8 --target 0.1` is a common way to write a list, but runs only 0.1. With `--report --band 0.1 --load 0.6 --max-overshoot 0.07`, that passes, while `--target 0.8,0.1` fails. Should a repeated `--target` be refused?
+
+9. **The picture replaces the report if both go to one file.** `tmp/main --report --band 0.1 --load 0.3 -o run.txt > run.txt` exits with 0, and leaves only the SVG. It's the user's slip, and the exit code is still the verdict, but a report that can't be written gives 1. Should this too?
