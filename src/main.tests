@@ -482,3 +482,38 @@ test "a saturated command isn't rounded out of the output range" with scenarios 
     summary_has: "Saturated on 2 of 2 steps",
   )
 }
+
+// The last of 4,000 steps happens to be inside the band, and the last of 4,001 is outside it.
+test "a loop that hunts for ever fails, wherever the run stops" with scenarios {
+  expect_report(
+    "--target 0.53 --load 0 --friction 0 --inertia 0.01 --kp 30 --output-range 1 --resolution 1 "
+      + "--steps {each(4000, 4001)}",
+    "--band 0.04",
+    exit_code: 3,
+    lines: """
+      Target 1: overshoot 0.070007, seed 1
+      Target 1: settling never, seed 1, FAIL
+      Target 1: held error 0.070007, seed 1
+      FAIL: 1 of 1 failed, worst seed 1
+
+      """,
+    summary_has: "resolution 1",
+  )
+}
+
+// Worked by hand. The speeds are 0, 150, 75, 113 and 93, so only the last is inside the band.
+test "the last quarter of a share of five steps has two" with scenarios {
+  expect_report(
+    "--signal-format Q16.0 --load 0 --friction 0 --inertia 0.1 --rate 10 --ki 0 --kb 0 --clamp 0 "
+      + "--output-range 1000 --kp 1.5 --target 100 --steps 5",
+    "--band 7",
+    exit_code: 3,
+    lines: """
+      Target 1: overshoot 50, seed 1
+      Target 1: settling never, seed 1, FAIL
+      Target 1: held error 25, seed 1
+      FAIL: 1 of 1 failed, worst seed 1
+
+      """,
+  )
+}
