@@ -14,6 +14,7 @@
 8. A report passes exactly when no figure fails, on any target of any seed. Every step counts, however long the run.
 9. A seed gives the same figures alone as among others, and a report's picture is byte for byte that of a plain run of the worst seed.
 10. With `--resolution`, every command that the motor gets is a whole multiple of it.
+11. A report never passes if any step in the last quarter of any share, on any seed, is outside the band. The quarter is rounded up to whole steps.
 
 ## Other rules
 - If back-calculation would take the integrator out of its clamp, the clamp wins, and the integrator stops at its edge.

@@ -38,7 +38,7 @@ pub fn Figures.value(self, figure: Figure) -> Value {
   }
 }
 
-spec fn error_of(sample: Sample) -> Int { (sample.reading.word - sample.target).abs() }
+pub spec fn error_of(sample: Sample) -> Int { (sample.reading.word - sample.target).abs() }
 
 // How far a reading is beyond its target, on the side opposite the share's first reading.
 spec fn beyond_target(sample: Sample, first: Sample) -> Int {
@@ -73,6 +73,12 @@ spec fn settles_after(steps: Int, samples: [Sample], start: Int, end: Int, band:
     and every step in start + steps..end { error_of(samples[step]) <= band }
 }
 
+// The quarter is rounded up to whole steps.
+spec fn ends_in_band(samples: [Sample], start: Int, end: Int, band: Int) -> Bool {
+  0 <= start <= end <= samples.size
+    and every step in end - (end - start + 3) / 4..end { error_of(samples[step]) <= band }
+}
+
 spec fn are_figures_of(
   figures: Figures,
   samples: [Sample],
@@ -85,12 +91,13 @@ spec fn are_figures_of(
     and is_largest_error(figures.held_error, samples, start + (end - start) / 2, end)
     and figures.clipped_steps == samples[start..end].count(sample => sample.reading.is_clipped)
     and match figures.settling {
-      :measured(steps) => steps < end - start and settles_after(steps, samples, start, end, band)
-      :unsettled => error_of(samples[end - 1]) > band
+      :measured(steps) =>
+        ends_in_band(samples, start, end, band) and settles_after(steps, samples, start, end, band)
+      :unsettled => not ends_in_band(samples, start, end, band)
     }
 }
 
-spec fn first_step(setup: Setup, share: Int) -> Int {
+pub spec fn first_step(setup: Setup, share: Int) -> Int {
   (share * setup.steps).ceil_div(setup.targets.size)
 }
 

@@ -27,9 +27,10 @@ fn share_figures(share: [Sample], band: Int) -> Figures {
   }
 
   distances = speeds.map(speed => (speed - target).abs())
+  last_quarter = distances.last_items((share.size + 3) / 4)
   settling: Value = match distances.find_last_where(distance => distance > band) {
     none => :measured(0)
-    some(last) if last == share.size - 1 => :unsettled
+    some(_) if largest(last_quarter) > band => :unsettled
     some(last) => :measured(last + 1)
   }
 

@@ -14,6 +14,25 @@ pub proof fn a_pass_has_no_clipped_step(report: Report, count: Int, step: Int) {
   )
 }
 
+// Rule 11: nor if any seed's speed was outside the band on a step that reaches into the last
+// quarter of a share.
+pub proof fn a_pass_stays_in_the_band(report: Report, count: Int, share: Int, step: Int) {
+  spec start = first_step(report.setup, share)
+  spec end = first_step(report.setup, share + 1)
+
+  require report.passes(), 0 <= count < report.criteria.seeds
+  require 0 <= share < report.setup.targets.size
+  require step < end, 4 * (step + 1 - start) > 3 * (end - start)
+
+  claim error_of(report.runs[count].samples[step]) <= report.criteria.band
+
+  run = report.runs[count]
+  prove first_step(run.setup, share) == start and first_step(run.setup, share + 1) == end
+  prove failures(run.targets[share], report.criteria) == 0
+  prove run.targets[share].settling != :unsettled
+  prove end - (end - start + 3) / 4 <= step
+}
+
 // A fail always has a finding to blame, and a pass has none.
 pub proof fn findings_explain_the_verdict(report: Report) {
   claim report.passes() == every finding in report.findings {
