@@ -40,9 +40,11 @@ With `--kb 0.1` it passes. The figures come from the speeds that the controller 
 | Figure | What it is | It fails |
 |-|-|-|
 | overshoot | The farthest beyond the target, on the side opposite the share's first reading. If that reading equals the target, both sides count | above `--max-overshoot` |
-| settling | The time up to and including the last step that's farther from the target than `--band`, or `never` if that's the share's last step | above `--max-settling`, or if it's `never` |
+| settling | The time up to and including the last step that's farther from the target than `--band`, or `never` if that step is in the share's last quarter, rounded up to whole steps | above `--max-settling`, or if it's `never` |
 | held error | The largest distance from the target in the share's second half, which includes an odd share's middle step | above `--max-held-error` |
 | clipped steps | How many had a speed beyond the signal format. The line is left out at 0 | above 0 |
+
+A loop that hunts slowly enough to stay in the band for that whole quarter can still pass. It takes a longer run to catch it.
 
 `--band` is required, and the limits are optional. The exit code is 0 for a pass and 3 for a fail, or 1 if the report or the picture can't be written.
 
@@ -98,7 +100,7 @@ These rules are about your numbers after they're rounded to words or steps, whic
 **A report,** for any setup and limits:
 - Each target's four figures are those in the table above, over every step of its share, and every step is in a share.
 - Each seed's figures come from a whole run that starts at rest, with nothing changed but the seed. So the other seeds can't affect them.
-- It passes exactly when no figure fails, on any target of any seed. So it never passes if any step was clipped.
+- It passes exactly when no figure fails, on any target of any seed. So it never passes if any step was clipped, or if any step in the last quarter of a share was outside the band.
 - Every figure of every target gets its worst value, and the lowest seed that had it. The report fails exactly when at least one of those values does.
 - The count of failed seeds and the worst seed are as described above. After a fail, the worst seed is one that failed.
 - The exit code is 0 for a pass and 3 for a fail, or 1 if a write failed. The picture is drawn from the setup that gave the worst seed its figures.

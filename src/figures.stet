@@ -196,6 +196,8 @@ fn measure_share(edit simulation: Simulation, steps: Size, band: Int) -> Figures
     if sample.reading.is_clipped { clipped_steps += 1 }
   }
 
-  settling: Value = if steps_to_settle == steps { :unsettled } else { :measured(steps_to_settle) }
+  // A loop that hunts keeps crossing the band, so it isn't enough that the last step is inside.
+  is_settled = steps_to_settle <= steps - Int(steps).ceil_div(4)
+  settling: Value = if is_settled { :measured(steps_to_settle) } else { :unsettled }
   Figures { overshoot, settling, held_error, clipped_steps }
 }

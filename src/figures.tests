@@ -38,8 +38,15 @@ test "settling counts up to the last step that's farther than the band" {
   expect ramp_figure(:settling, 1, target: 4, steps: 6, band: 4) == :measured(0)
   expect ramp_figure(:settling, 1, target: 4, steps: 6, band: 3) == :measured(1)
   expect ramp_figure(:settling, 1, target: 4, steps: 6, band: 1) == :measured(3)
-  expect ramp_figure(:settling, 1, target: 4, steps: 5, band: 0) == :measured(4)
+  expect ramp_figure(:settling, 1, target: 4, steps: 5, band: 0) == :unsettled
   expect ramp_figure(:settling, 1, target: 4, steps: 6, band: 0) == :unsettled
+}
+
+// The speed is the step's number, so it enters the band at the step `target - band`, and stays.
+test "a share settles only if its last quarter, rounded up, is all inside the band" {
+  (steps, latest) = each((1, 0), (2, 1), (3, 2), (4, 3), (5, 3), (8, 6), (9, 6))
+  expect ramp_figure(:settling, 1, target: 20 + latest, steps, band: 20) == :measured(latest)
+  expect ramp_figure(:settling, 1, target: 21 + latest, steps, band: 20) == :unsettled
 }
 
 test "the held error is over the second half, with an odd share's middle step" {

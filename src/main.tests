@@ -170,10 +170,10 @@ test "seeds that tie are reported by the lowest" with scenarios {
     exit_code: 3,
     lines: """
       Target 1: overshoot 50, seed 5, FAIL
-      Target 1: settling 0.6 s, seed 5
+      Target 1: settling never, seed 5, FAIL
       Target 1: held error 13, seed 5
       Target 2: overshoot 41, seed 5
-      Target 2: settling 0.5 s, seed 5
+      Target 2: settling never, seed 5, FAIL
       Target 2: held error 11, seed 5
       FAIL: 3 of 3 failed, worst seed 5
 

@@ -111,15 +111,21 @@ expect_exit 0 "$PROGRAM" --report --band 9 --steps 4 --seeds 1000000 --seed 1844
 expect_text out 'PASS: 0 of 1000000 failed, worst seed 1844674407370'
 
 # Every step of a long run counts. The speed is the step's number, so only the last one overshoots.
-expect_exit 3 "$PROGRAM" --report --signal-format Q32.0 --clamp 0 --output-range 1..1 --inertia 1 \
-  --load 0 --friction 0 --slowness 1s --rate 1 --steps 20000001 --target 19999999 --band 1 \
-  --max-overshoot 0
-diff - out <<END
+expect_long_ramp() {
+  expect_exit 3 "$PROGRAM" --report --signal-format Q32.0 --clamp 0 --output-range 1..1 --inertia 1 \
+    --load 0 --friction 0 --slowness 1s --rate 1 --steps 20000001 --target 19999999 --band "$1" \
+    --max-overshoot 0
+  diff - out <<END
 Target 1: overshoot 1, seed 1, FAIL
-Target 1: settling 19999998 s, seed 1
+Target 1: settling $2
 Target 1: held error 9999999, seed 1
 FAIL: 1 of 1 failed, worst seed 1
 END
+}
+
+# The last quarter begins at step 15,000,000, which is 4,999,999 from the target.
+expect_long_ramp 4999999 '15000000 s, seed 1'
+expect_long_ramp 4999998 'never, seed 1, FAIL'
 
 expect_exit 2 "$PROGRAM" --gain-format Q1.15
 expect_text err "--kp 6 doesn't fit in Q1.15"
