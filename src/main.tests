@@ -517,3 +517,44 @@ test "the last quarter of a share of five steps has two" with scenarios {
       """,
   )
 }
+
+// The load has already pushed the speed to 0.539 when the target steps up to 0.52.
+test "overshoot counts after a small step up, though the speed was already past it" with scenarios {
+  expect_report(
+    "--target 0.5,0.52 --steps 2000 --seed 17",
+    "--band 0.1 --max-overshoot 0.12",
+    exit_code: 3,
+    lines: """
+      Target 1: overshoot 0.11574, seed 17
+      Target 1: settling never, seed 17, FAIL
+      Target 1: held error 0.22954, seed 17
+      Target 2: overshoot 0.25458, seed 17, FAIL
+      Target 2: settling 0.411 s, seed 17
+      Target 2: held error 0.094193, seed 17
+      FAIL: 1 of 1 failed, worst seed 17
+
+      """,
+  )
+}
+
+test "both sides of a repeated target count as overshoot" with scenarios {
+  expect_report(
+    "--signal-format Q16.0 --load 0 --friction 0 --inertia 0.1 --rate 10 --ki 0 --kb 0 --clamp 0 "
+      + "--output-range 1000 --kp 1.5 --target 100,100,95 --steps 15",
+    "--band 15",
+    exit_code: 0,
+    lines: """
+      Target 1: overshoot 50, seed 1
+      Target 1: settling 0.3 s, seed 1
+      Target 1: held error 25, seed 1
+      Target 2: overshoot 4, seed 1
+      Target 2: settling 0 s, seed 1
+      Target 2: held error 1, seed 1
+      Target 3: overshoot 2, seed 1
+      Target 3: settling 0 s, seed 1
+      Target 3: held error 1, seed 1
+      PASS: 0 of 1 failed, worst seed 1
+
+      """,
+  )
+}
