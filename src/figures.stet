@@ -40,11 +40,12 @@ pub fn Figures.value(self, figure: Figure) -> Value {
 
 pub spec fn error_of(sample: Sample) -> Int { (sample.reading.word - sample.target).abs() }
 
-// How far a reading is beyond its target, on the side opposite the share's first reading.
-spec fn beyond_target(sample: Sample, first: Sample) -> Int {
-  if first.reading.word < first.target {
+// How far a reading is beyond its target. A side is left out only if the share's first reading and
+// the previous target are both on it.
+spec fn beyond_target(sample: Sample, first: Sample, previous: Int) -> Int {
+  if first.reading.word < first.target and previous < first.target {
     sample.reading.word - sample.target
-  } else if first.reading.word > first.target {
+  } else if first.reading.word > first.target and previous > first.target {
     sample.target - sample.reading.word
   } else {
     error_of(sample)
@@ -52,11 +53,20 @@ spec fn beyond_target(sample: Sample, first: Sample) -> Int {
 }
 
 // In each of these, the steps are those from `start` up to `end`.
-spec fn is_overshoot(overshoot: Int, samples: [Sample], start: Int, end: Int) -> Bool {
+spec fn is_overshoot(
+  overshoot: Int,
+  samples: [Sample],
+  start: Int,
+  end: Int,
+  previous: Int,
+) -> Bool {
   0 <= start <= end <= samples.size
-    and (every step in start..end { beyond_target(samples[step], samples[start]) <= overshoot })
-    and (overshoot == 0
-      or any step in start..end { beyond_target(samples[step], samples[start]) == overshoot })
+    and (every step in start..end {
+      beyond_target(samples[step], samples[start], previous) <= overshoot
+    })
+    and (overshoot == 0 or any step in start..end {
+      beyond_target(samples[step], samples[start], previous) == overshoot
+    })
 }
 
 spec fn is_largest_error(error: Int, samples: [Sample], start: Int, end: Int) -> Bool {
@@ -84,10 +94,11 @@ spec fn are_figures_of(
   samples: [Sample],
   start: Int,
   end: Int,
+  previous: Int,
   band: Int,
 ) -> Bool {
   0 <= start < end <= samples.size
-    and is_overshoot(figures.overshoot, samples, start, end)
+    and is_overshoot(figures.overshoot, samples, start, end, previous)
     and is_largest_error(figures.held_error, samples, start + (end - start) / 2, end)
     and figures.clipped_steps == samples[start..end].count(sample => sample.reading.is_clipped)
     and match figures.settling {
@@ -100,6 +111,8 @@ spec fn are_figures_of(
 pub spec fn first_step(setup: Setup, share: Int) -> Int {
   (share * setup.steps).ceil_div(setup.targets.size)
 }
+
+pub spec fn target_before(setup: Setup, share: Int) -> Int { setup.targets.get(share - 1) else 0 }
 
 // A share's steps are just those that the run gives its target to, so every step is in one.
 pub proof fn shares_follow_the_schedule(setup: Setup, share: Int, step: Int) {
@@ -122,6 +135,7 @@ pub type Measurement {
       @samples,
       first_step(@setup, share),
       first_step(@setup, share + 1),
+      target_before(@setup, share),
       @band,
     )
   }
@@ -142,12 +156,14 @@ pub fn measure(setup: Setup, band: Int) -> Measurement uses nothing {
         simulation.samples,
         first_step(setup, at),
         first_step(setup, at + 1),
+        target_before(setup, at),
         band,
       )
     }
 
     steps = share_start(setup, share + 1) - share_start(setup, share)
-    targets.push(measure_share(edit simulation, steps, band))
+    previous = if share == 0 { 0 } else { setup.targets[share - 1] }
+    targets.push(measure_share(edit simulation, steps, previous, band))
   }
 
   Measurement { setup, band, targets, samples: simulation.samples }
@@ -160,14 +176,14 @@ fn share_start(setup: Setup, share: Int) -> Int {
   share.mul_div(setup.steps, setup.targets.size, :ceiling) else panic("a share is inside the run")
 }
 
-fn measure_share(edit simulation: Simulation, steps: Size, band: Int) -> Figures {
+fn measure_share(edit simulation: Simulation, steps: Size, previous: Int, band: Int) -> Figures {
   require steps >= 1
 
   spec earlier = old simulation.samples
   spec start = earlier.size
   claim identical(simulation.setup, old simulation.setup)
   claim simulation.samples.size == start + steps, identical(simulation.samples[..start], earlier)
-  claim are_figures_of(result, simulation.samples, start, start + steps, band)
+  claim are_figures_of(result, simulation.samples, start, start + steps, previous, band)
 
   var first_side = 0, overshoot = 0, steps_to_settle = 0, held_error = 0, clipped_steps = 0
   for step in 0..steps {
@@ -177,7 +193,8 @@ fn measure_share(edit simulation: Simulation, steps: Size, band: Int) -> Figures
         == (simulation.samples[start].reading.word - simulation.samples[start].target).sign()
     }
 
-    invariant overshoot >= 0, is_overshoot(overshoot, simulation.samples, start, start + step)
+    invariant overshoot >= 0,
+      is_overshoot(overshoot, simulation.samples, start, start + step, previous)
     invariant settles_after(steps_to_settle, simulation.samples, start, start + step, band)
     invariant held_error >= 0,
       is_largest_error(held_error, simulation.samples, start + steps / 2, start + step)

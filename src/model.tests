@@ -10,17 +10,23 @@ pub fn figures_for(setup: Setup, band: Int) -> List<Figures> {
     shares[step * setup.targets.size / setup.steps].push(sample)
   }
 
-  shares.map(share => share_figures(share, band))
+  var figures = List<Figures>(), previous = 0
+  for share in shares {
+    figures.push(share_figures(share, previous, band))
+    previous = share[0].target
+  }
+
+  figures
 }
 
-fn share_figures(share: [Sample], band: Int) -> Figures {
+fn share_figures(share: [Sample], previous: Int, band: Int) -> Figures {
   target = Int(share[0].target)
   speeds = share.map(sample => Int(sample.reading.word))
   above = max(largest(speeds) - target, 0)
   below = largest(speeds.map(speed => target - speed) + [0])
-  overshoot = if speeds[0] < target {
+  overshoot = if max(speeds[0], previous) < target {
     above
-  } else if speeds[0] > target {
+  } else if min(speeds[0], previous) > target {
     below
   } else {
     max(above, below)

@@ -1,6 +1,7 @@
 // Judges a tuning over many seeds, in memory that doesn't grow with their number.
 import ./figures {
   Figure, Figures, Measurement, Value, error_of, first_step, measure, shares_follow_the_schedule,
+  target_before,
 }
 import ./simulation { Setup }
 

@@ -33,6 +33,37 @@ pub proof fn a_pass_stays_in_the_band(report: Report, count: Int, share: Int, st
   prove end - (end - start + 3) / 4 <= step
 }
 
+// Nor if a speed ran past its target by more than the limit, in the direction that the target had
+// moved, wherever the speed started. A repeated target is held to the limit in both directions.
+pub proof fn a_pass_stays_within_the_overshoot(
+  report: Report,
+  count: Int,
+  share: Int,
+  step: Int,
+  most: Size,
+) {
+  spec start = first_step(report.setup, share)
+  spec end = first_step(report.setup, share + 1)
+
+  require report.passes(), report.criteria.max_overshoot == most
+  require 0 <= count < report.criteria.seeds, 0 <= share < report.setup.targets.size
+  require start <= step < end
+
+  spec target = report.setup.targets[share]
+  spec speed = report.runs[count].samples[step].reading.word
+  claim if target >= target_before(report.setup, share) { speed <= target + most }
+  claim if target <= target_before(report.setup, share) { speed >= target - most }
+
+  run = report.runs[count]
+  prove first_step(run.setup, share) == start and first_step(run.setup, share + 1) == end
+  prove target_before(run.setup, share) == target_before(report.setup, share)
+  shares_follow_the_schedule(run.setup, share, start)
+  shares_follow_the_schedule(run.setup, share, step)
+  prove run.samples[start].target == target and run.samples[step].target == target
+  prove failures(run.targets[share], report.criteria) == 0
+  prove run.targets[share].overshoot <= most
+}
+
 // A fail always has a finding to blame, and a pass has none.
 pub proof fn findings_explain_the_verdict(report: Report) {
   claim report.passes() == every finding in report.findings {
