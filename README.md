@@ -39,10 +39,12 @@ With `--kb 0.1` it passes. The figures come from the speeds that the controller 
 
 | Figure | What it is | It fails |
 |-|-|-|
-| overshoot | The farthest beyond the target, on the side opposite the share's first reading. If that reading equals the target, both sides count | above `--max-overshoot` |
+| overshoot | The farthest from the target, leaving out one side only if the share's first reading and the previous target are both strictly on it. Before the first target, zero stands in | above `--max-overshoot` |
 | settling | The time up to and including the last step that's farther from the target than `--band`, or `never` if that step is in the share's last quarter, rounded up to whole steps | above `--max-settling`, or if it's `never` |
 | held error | The largest distance from the target in the share's second half, which includes an odd share's middle step | above `--max-held-error` |
 | clipped steps | How many had a speed beyond the signal format. The line is left out at 0 | above 0 |
+
+A speed that's already past a new target counts as overshoot, and both sides of a repeated target count.
 
 A loop that hunts slowly enough to stay in the band for that whole quarter can still pass. It takes a longer run to catch it.
 
@@ -101,6 +103,7 @@ These rules are about your numbers after they're rounded to words or steps, whic
 - Each target's four figures are those in the table above, over every step of its share, and every step is in a share.
 - Each seed's figures come from a whole run that starts at rest, with nothing changed but the seed. So the other seeds can't affect them.
 - It passes exactly when no figure fails, on any target of any seed. So it never passes if any step was clipped, or if any step in the last quarter of a share was outside the band.
+- After a pass, no reading was past its target by more than `--max-overshoot`, in the direction that the target had moved, or in either direction if it was repeated.
 - Every figure of every target gets its worst value, and the lowest seed that had it. The report fails exactly when at least one of those values does.
 - The count of failed seeds and the worst seed are as described above. After a fail, the worst seed is one that failed.
 - The exit code is 0 for a pass and 3 for a fail, or 1 if a write failed. The picture is drawn from the setup that gave the worst seed its figures.

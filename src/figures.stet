@@ -40,15 +40,24 @@ pub fn Figures.value(self, figure: Figure) -> Value {
 
 pub spec fn error_of(sample: Sample) -> Int { (sample.reading.word - sample.target).abs() }
 
-// How far a reading is beyond its target. A side is left out only if the share's first reading and
-// the previous target are both on it.
-spec fn beyond_target(sample: Sample, first: Sample, previous: Int) -> Int {
+// The side of the target that the share's first reading and the previous target are both on, or 0.
+spec fn side_of_approach(first: Sample, previous: Int) -> Int {
   if first.reading.word < first.target and previous < first.target {
-    sample.reading.word - sample.target
+    -1
   } else if first.reading.word > first.target and previous > first.target {
-    sample.target - sample.reading.word
+    1
   } else {
-    error_of(sample)
+    0
+  }
+}
+
+// How far a reading is beyond its target, on any side but the one that it's approached from.
+spec fn beyond_target(sample: Sample, first: Sample, previous: Int) -> Int {
+  offset = sample.reading.word - sample.target
+  match side_of_approach(first, previous) {
+    -1 => offset
+    1 => -offset
+    else => error_of(sample)
   }
 }
 
@@ -185,13 +194,11 @@ fn measure_share(edit simulation: Simulation, steps: Size, previous: Int, band: 
   claim simulation.samples.size == start + steps, identical(simulation.samples[..start], earlier)
   claim are_figures_of(result, simulation.samples, start, start + steps, previous, band)
 
-  var first_side = 0, overshoot = 0, steps_to_settle = 0, held_error = 0, clipped_steps = 0
+  var approach_side = 0, overshoot = 0, steps_to_settle = 0, held_error = 0, clipped_steps = 0
   for step in 0..steps {
     invariant simulation.samples.size == start + step
-    invariant if step > 0 {
-      first_side
-        == (simulation.samples[start].reading.word - simulation.samples[start].target).sign()
-    }
+    invariant approach_side
+      == if step == 0 { 0 } else { side_of_approach(simulation.samples[start], previous) }
 
     invariant overshoot >= 0,
       is_overshoot(overshoot, simulation.samples, start, start + step, previous)
@@ -205,9 +212,12 @@ fn measure_share(edit simulation: Simulation, steps: Size, previous: Int, band: 
     offset = sample.reading.word - sample.target
     distance = offset.abs()
 
-    // A share that starts on its target has neither side, so both count as beyond it.
-    if step == 0 { first_side = offset.sign() }
-    if offset.sign() != first_side { overshoot = max(overshoot, distance) }
+    // Unless the first reading and the previous target agree on a side, both count as beyond it.
+    if step == 0 and offset.sign() == (previous - sample.target).sign() {
+      approach_side = offset.sign()
+    }
+
+    if offset.sign() != approach_side { overshoot = max(overshoot, distance) }
     if distance > band { steps_to_settle = step + 1 }
     if step >= steps / 2 { held_error = max(held_error, distance) }
     if sample.reading.is_clipped { clipped_steps += 1 }

@@ -22,7 +22,7 @@ fn ramp_figure(figure: Figure, slope: Word, target: Word, steps: Int, band: Int 
   measure(ramp(slope, [target], steps), band).targets[0].value(figure)
 }
 
-test "overshoot is on the side opposite the first reading" {
+test "the first target's overshoot is on the side away from zero" {
   sign = each(1, -1)
   expect ramp_figure(:overshoot, sign, target: 3 * sign, steps: 6) == :measured(2)
   expect ramp_figure(:overshoot, sign, target: 5 * sign, steps: 6) == :measured(0)
@@ -31,6 +31,23 @@ test "overshoot is on the side opposite the first reading" {
 
 test "both sides count as overshoot if the first reading equals the target" {
   expect ramp_figure(:overshoot, each(1, -1), target: 0, steps: 6) == :measured(5)
+}
+
+// The second share reads 4, 5, 6 and 7, or the same below zero.
+test "a side is left out only if the first reading and the previous target are both on it" {
+  (previous, target, overshoot) = each(
+    (5, 6, 1),  // Both are below the target.
+    (6, 6, 2),  // The target is repeated.
+    (7, 6, 2),  // The target steps down, and the speed is already past it.
+    (2, 3, 4),  // The target steps up, and the speed is already past it.
+    (3, 3, 4),  // The target is repeated.
+    (4, 3, 0),  // Both are above the target.
+    (5, 4, 3),  // The first reading is on the target.
+  )
+
+  sign = each(1, -1)
+  setup = ramp(sign, [previous * sign, target * sign], steps: 8)
+  expect measure(setup, band: 0).targets[1].overshoot == overshoot
 }
 
 // The distances from the target are 4, 3, 2, 1, 0 and 1.
@@ -59,7 +76,7 @@ test "the held error is over the second half, with an odd share's middle step" {
 test "a repeated target has its own figures, from the speeds as they were read" {
   expect measure(ramp(50, [90, 90], steps: 5), band: 37).targets == [
     Figures { overshoot: 10, settling: :measured(2), held_error: 40, clipped_steps: 0 },
-    Figures { overshoot: 0, settling: :measured(0), held_error: 37, clipped_steps: 2 },
+    Figures { overshoot: 37, settling: :measured(0), held_error: 37, clipped_steps: 2 },
   ]
 }
 
