@@ -558,3 +558,28 @@ test "both sides of a repeated target count as overshoot" with scenarios {
       """,
   )
 }
+
+// At this rate, the run is a quarter as long as the load's slowness.
+const brief_run = "--target 0.1 --rate 20000 --load 2"
+
+test "a report that met little of the load says so, and still passes" with scenarios {
+  expect_report(brief_run, "--band 0.1 --max-held-error 0.05", exit_code: 0, lines: """
+    Target 1: overshoot 0.048798, seed 1
+    Target 1: settling 0 s, seed 1
+    Target 1: held error 0.0063477, seed 1
+    Load: reached only 0.77194 of 2
+    PASS: 0 of 1 failed, worst seed 1
+
+    """)
+}
+
+test "more seeds meet more of the load" with scenarios {
+  expect_report(brief_run, "--band 0.1 --max-held-error 0.05 --seeds 3", exit_code: 0, lines: """
+    Target 1: overshoot 0.079712, seed 3
+    Target 1: settling 0 s, seed 1
+    Target 1: held error 0.013824, seed 3
+    Load: reached only 1.1001 of 2
+    PASS: 0 of 3 failed, worst seed 3
+
+    """)
+}
