@@ -82,6 +82,18 @@ pub fn verdict_for(setup: Setup, criteria: Criteria) -> Verdict {
   Verdict { findings, failed_seeds, worst_seed: worst_first[0].seed }
 }
 
+// In either direction, over every step of every seed.
+pub fn strongest_load_for(setup: Setup, seeds: Int) -> F64 {
+  var strongest = 0.0
+  for count in 0..seeds {
+    var alone = copy setup
+    alone.disturbance.seed += u64(count)
+    for sample in all_samples(alone) { strongest = max(strongest, sample.torques.load.abs()) }
+  }
+
+  strongest
+}
+
 const endless = 1 << 60
 
 fn rank(figures: Figures, figure: Figure) -> Int {

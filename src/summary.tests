@@ -1,3 +1,7 @@
+import ./examples { CoarseTargets, SpareSteps, coarse_setup }
+import ./model
+import ./report { Criteria, judge }
+
 test brief {
   0.0           => "0"
   0.949996948   => "0.95"
@@ -6,4 +10,27 @@ test brief {
   2147483647.0  => "2147483647"
   1.234567e30   => "1.2346e+30"
   5e-324        => "5e-324"
+}
+
+type FewSeeds = Int where 1 <= it <= 4
+
+test "a report gives its strongest load exactly when that's under three quarters of --load" (
+  seed: u32,
+  targets: CoarseTargets,
+  spare_steps: SpareSteps,
+  seeds: FewSeeds,
+) {
+  (load, shown) = each((0.0, "0"), (4.0, "4"), (1.234567, "1.2346"), (1e12, "1000000000000"))
+  var setup = coarse_setup(seed, targets, spare_steps)
+  setup.disturbance.load = load
+  strongest = model.strongest_load_for(setup, seeds)
+
+  text = verdict(judge(setup, Criteria { band: 2, seeds }))
+  if strongest < 0.75 * load {
+    lines = text.trim_end().lines()
+    expect lines[lines.size - 2] == "Load: reached only {brief(strongest)} of {shown}"
+    expect text.count("Load") == 1
+  } else {
+    expect not text.contains("Load")
+  }
 }
