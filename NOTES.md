@@ -57,5 +57,6 @@
 - A figure fails if it's above its limit, in words or steps, so one that prints the same as its limit can still fail. `never` and any clipped step always fail.
 - The worst seed has the most failed figures, over all targets. Ties go to the largest held error on any target, and then to the lowest seed.
 - Each line of a report has a figure's worst value over all seeds, and the lowest seed that had it.
+- The strongest load is compared with three quarters of `--load` before either is rounded, so `Load: reached only 1.5 of 2` can appear. The line has no seed, and the load may be from another seed than the picture's.
 - A report exits with 0 for a pass and 3 for a fail, or with 1 if it or the picture can't be written. If one of those two is lost, the other and the summary are still written.
 - Memory doesn't grow with the steps or the seeds.

@@ -50,6 +50,12 @@ A loop that hunts slowly enough to stay in the band for that whole quarter can s
 
 `--band` is required, and the limits are optional. The exit code is 0 for a pass and 3 for a fail, or 1 if the report or the picture can't be written.
 
+`--load` is only a bound, and a short run can stay far below it. If the strongest load, in either direction and over every step of every seed, is below three quarters of `--load`, one more line comes just before the verdict:
+
+    Load: reached only 0.77194 of 2
+
+It never changes the verdict, the exit code or the worst seed. More steps or more seeds meet more of the load.
+
 The worst seed has the most failed figures. Ties go to the largest held error, and then to the lowest seed. It's run once more, for its usual summary on standard error and its usual picture in `--out`. So a report takes about as long as `--seeds` plain runs and one more, and its memory doesn't grow with the steps or the seeds.
 
 ## A coarse drive
@@ -106,10 +112,11 @@ These rules are about your numbers after they're rounded to words or steps, whic
 - After a pass, no reading was past its target by more than `--max-overshoot`, in the direction that the target had moved, or in either direction if it was repeated.
 - Every figure of every target gets its worst value, and the lowest seed that had it. The report fails exactly when at least one of those values does.
 - The count of failed seeds and the worst seed are as described above. After a fail, the worst seed is one that failed.
+- The strongest load is taken in either direction, over every step of every seed.
 - The exit code is 0 for a pass and 3 for a fail, or 1 if a write failed. The picture is drawn from the setup that gave the worst seed its figures.
 - The band and the limits on overshoot and held error are the words for the numbers that were given. No limit is dropped or added, the number of seeds is unchanged, and these options are refused without `--report`.
 
-Turning the figures and the verdict into text is only tested.
+Turning the figures and the verdict into text is only tested, and so is when the line about the load is printed.
 
 Only the controller and the drive's rounding are proved never to crash. The rest is proved to be right whenever it gives an answer.
 

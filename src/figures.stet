@@ -1,5 +1,5 @@
 // Measures how well one run held each of its targets, in memory that doesn't grow with its length.
-import ./simulation { Sample, Setup, Simulation, is_run_of }
+import ./simulation { Sample, Setup, Simulation, is_run_of, is_strongest_load }
 
 // In the order that a report gives them.
 pub table Figure | label: Str {
@@ -133,10 +133,12 @@ pub type Measurement {
   pub readonly setup: Setup,
   pub readonly band: Int,  // in words
   pub readonly targets: List<Figures>,
+  pub readonly strongest_load: F64,
   pub readonly samples: ProofOnly<List<Sample>>,
 }
   // Rule 8: these are the figures of a whole run, with no step left out.
   claim @samples.size == @setup.steps, is_run_of(@samples, @setup)
+  claim is_strongest_load(@strongest_load, @samples)
   claim @targets.size == @setup.targets.size
   claim every share, figures in @targets {
     are_figures_of(
@@ -175,7 +177,13 @@ pub fn measure(setup: Setup, band: Int) -> Measurement uses nothing {
     targets.push(measure_share(edit simulation, steps, previous, band))
   }
 
-  Measurement { setup, band, targets, samples: simulation.samples }
+  Measurement {
+    setup,
+    band,
+    targets,
+    strongest_load: simulation.strongest_load,
+    samples: simulation.samples,
+  }
 }
 
 // The first step that has this target. One past the last target, it's the end of the run.

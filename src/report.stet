@@ -103,6 +103,12 @@ spec fn are_runs_of(runs: [Measurement], setup: Setup, band: Int) -> Bool {
   }
 }
 
+spec fn is_strongest_of_runs(strongest: F64, runs: [Measurement]) -> Bool {
+  strongest >= 0.0
+    and (every run in runs { run.strongest_load <= strongest })
+    and (strongest == 0.0 or any run in runs { run.strongest_load == strongest })
+}
+
 // How badly one seed did.
 data Standing { failed_figures: Int, held_error: Int }
 
@@ -130,6 +136,7 @@ pub type Report {
   pub readonly findings: List<Finding>,  // for each target in turn, and each of its figures
   pub readonly failed_seeds: Size,
   pub readonly worst_seed: u64,
+  pub readonly strongest_load: F64,  // in either direction, on any step of any seed
   pub readonly runs: ProofOnly<List<Measurement>>,
 }
   claim @runs.size == @criteria.seeds, are_runs_of(@runs, @setup, @criteria.band)
@@ -137,6 +144,7 @@ pub type Report {
   claim is_worst_run(@worst_seed - @setup.disturbance.seed, @runs, @criteria)
   claim lists_every_figure(@findings, @setup.targets.size)
   claim every finding in @findings { is_worst_value(finding, @runs, @setup.disturbance.seed) }
+  claim is_strongest_of_runs(@strongest_load, @runs)
 
 pub fn Report.passes(self) -> Bool {
   // Rule 8: it passes exactly when no figure fails, on any target of any seed.
@@ -158,12 +166,14 @@ pub fn judge(setup: Setup, criteria: Criteria) -> Report uses nothing {
   first_seed = setup.disturbance.seed
   var findings = perfect_findings(setup.targets.size, first_seed)
   var worst_seed = first_seed, worst = Standing { failed_figures: 0, held_error: 0 }
-  var failed_seeds = 0
+  var failed_seeds = 0, strongest_load = 0.0
   spec var runs: [Measurement] = []
 
   for count in 0..criteria.seeds {
     // Each seed so far has had its own run.
     invariant runs.size == count, are_runs_of(runs, setup, criteria.band)
+
+    invariant is_strongest_of_runs(strongest_load, runs)
 
     // A finding may be replaced, but none is added or dropped.
     invariant lists_every_figure(findings, setup.targets.size)
@@ -188,6 +198,7 @@ pub fn judge(setup: Setup, criteria: Criteria) -> Report uses nothing {
     run = measure(setup.with_seed(seed), criteria.band)
     spec runs = runs + [run]
     keep_worst(edit findings, run.targets, seed)
+    strongest_load = max(strongest_load, run.strongest_load)
 
     standing = Standing.of(run.targets, criteria)
     if standing.failed_figures > 0 { failed_seeds += 1 }
@@ -197,7 +208,15 @@ pub fn judge(setup: Setup, criteria: Criteria) -> Report uses nothing {
     }
   }
 
-  Report { setup, criteria, findings, failed_seeds, worst_seed, runs: proof_only(runs) }
+  Report {
+    setup,
+    criteria,
+    findings,
+    failed_seeds,
+    worst_seed,
+    strongest_load,
+    runs: proof_only(runs),
+  }
 }
 
 fn perfect_findings(targets: Size, seed: u64) -> List<Finding> {

@@ -130,11 +130,19 @@ pub spec fn is_run_of(samples: [Sample], setup: Setup) -> Bool {
   }
 }
 
+// No step's load was stronger in either direction, and one was this strong unless it's zero.
+pub spec fn is_strongest_load(strongest: F64, samples: [Sample]) -> Bool {
+  strongest >= 0.0
+    and (every sample in samples { not (sample.torques.load.abs() > strongest) })
+    and (strongest == 0.0 or any sample in samples { sample.torques.load.abs() == strongest })
+}
+
 pub type Simulation {
   pub readonly setup: Setup,
   controller: Controller,
   motor: Motor,
   steps_done: Size,
+  pub readonly strongest_load: F64,               // so far, in either direction
   pub readonly samples: ProofOnly<List<Sample>>,  // every step so far
 }
   claim @controller.tuning == @setup.tuning, identical(@motor.inertia, @setup.inertia)
@@ -142,13 +150,21 @@ pub type Simulation {
   claim @controller.integrator == integrator_before(@steps_done, @samples, @setup)
   claim identical(@motor.speed, speed_before(@steps_done, @samples, @setup))
   claim is_run_of(@samples, @setup)
+  claim is_strongest_load(@strongest_load, @samples)
 
 pub fn Simulation.new(take setup: Setup) -> Simulation {
   claim identical(result.setup, old setup), result.samples.size == 0
 
   controller = Controller(setup.tuning)
   motor = Motor { inertia: setup.inertia }
-  Simulation { setup, controller, motor, steps_done: 0, samples: proof_only([]) }
+  Simulation {
+    setup,
+    controller,
+    motor,
+    steps_done: 0,
+    strongest_load: 0.0,
+    samples: proof_only([]),
+  }
 }
 
 // Returns none when the run is over.
@@ -200,6 +216,7 @@ pub fn Simulation.step(edit self) -> Sample? {
   }
 
   @steps_done += 1
+  if torques.load.abs() > @strongest_load { @strongest_load = torques.load.abs() }
   @samples = proof_only(@samples + [sample])
   sample
 }

@@ -85,9 +85,17 @@ pub fn verdict(report: Report) -> Text {
     text.add("Target {finding.target + 1}: {figure}, seed {finding.seed}{mark}\n")
   }
 
+  text.add(load_shortfall(report.strongest_load, report.setup.disturbance.load))
+
   outcome = if report.passes() { "PASS" } else { "FAIL" }
   failed = "{report.failed_seeds} of {report.criteria.seeds} failed"
   text + "{outcome}: {failed}, worst seed {report.worst_seed}\n"
+}
+
+// A line if the load stayed below three quarters of the most that it could be, or else nothing.
+fn load_shortfall(strongest: F64, most: F64) -> Text {
+  if 4.0 * strongest >= 3.0 * most { return "" }
+  "Load: reached only {brief(strongest)} of {brief(most)}\n"
 }
 
 fn value_text(finding: Finding, setup: Setup) -> Text {

@@ -12,6 +12,13 @@ test brief {
   5e-324        => "5e-324"
 }
 
+test load_shortfall {
+  0.0, 0.0     => ""
+  1.5, 2.0     => ""
+  1.49999, 2.0 => "Load: reached only 1.5 of 2\n"
+  0.0, 5e-324  => "Load: reached only 0 of 5e-324\n"
+}
+
 type FewSeeds = Int where 1 <= it <= 4
 
 test "a report gives its strongest load exactly when that's under three quarters of --load" (
