@@ -583,3 +583,14 @@ test "more seeds meet more of the load" with scenarios {
 
     """)
 }
+
+test "a second --target is refused, in a plain run or a report" with scenarios {
+  mode = each("", "--report --band 0.1 --max-overshoot 0.07")
+  with_tool(() => {
+    expect run_command("{mode} --load 0.6 --target 0.8 --target 0.1") == CommandResult {
+      exit_code: 2,
+      stderr: "torture: --target can be given only once: "
+        + "targets go in one list with commas, such as 0.5,-0.25\n",
+    }
+  })
+}
