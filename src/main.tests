@@ -1,5 +1,6 @@
 // These tests run the real main on a simulated machine.
 import server/scenarios { CommandResult, main_host, read_file, run_command, write_file }
+import ./examples { CoarseTargets }
 
 fn with_tool(scene: fn()) { scenarios.run(main, autostart: false, scene) }
 
@@ -591,6 +592,26 @@ test "a second --target is refused, in a plain run or a report" with scenarios {
       exit_code: 2,
       stderr: "torture: --target can be given only once: "
         + "targets go in one list with commas, such as 0.5,-0.25\n",
+    }
+  })
+}
+
+data TargetUse { targets: CoarseTargets, is_joined: Bool }
+type TargetUses = List<TargetUse> where 1 <= it.size <= 3
+
+test "every target that's written is judged, or else the report is refused" (given: TargetUses)
+    with scenarios {
+  arguments = given.map(one => {
+    list = one.targets.map(target => "{target}").join(",")
+    if one.is_joined { "--target={list}" } else { "--target {list}" }
+  })
+
+  with_tool(() => {
+    result = run_command("--report --band 99 {arguments.join(" --seed 2 ")} --steps 4")
+    if given.size == 1 {
+      expect result.exit_code == 0 and result.stdout.count("overshoot") == given[0].targets.size
+    } else {
+      expect result.exit_code == 2 and result.stdout == "" and result.stderr.contains("--target")
     }
   })
 }

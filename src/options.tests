@@ -73,6 +73,21 @@ test "a resolution needs just one multiple in the output range" {
   expect refusal("{drive} {each("-9..-1", "5..5", "raw:1..raw:159")}").contains("has no multiple")
 }
 
+test "any other option that's given twice takes its last value" {
+  (name, first, last) = each(
+    ("--kp", "1", "2"),
+    ("--clamp", "1", "0..2"),
+    ("--resolution", "0.25", "0.5"),
+    ("--signal-format", "Q8.8", "Q4.12"),
+    ("--load", "1", "2"),
+    ("--seed", "5", "6"),
+  )
+
+  expect setup_for("{name} {first} --target 1 {name} {last}")
+    == setup_for("--target 1 {name} {last}")
+  expect criteria_for("", "--report --band 1 --band 2") == criteria_for("", "--report --band 2")
+}
+
 expect Range.read(each("", "1..", "..1", "1..2..3", "a")) is none
 expect Targets.read(each("", "1,", ",1", "1 2")) is none
 
