@@ -35,7 +35,7 @@
 - Any `--slowness` of a step or more is accepted. One step can move the load by about 8 times `--load` over the slowness in steps, so at a few steps it's plain noise.
 - The inertia and the rate are from 1e-12 to 1e12, the load and the friction at most 1e12, and a run at most 10^12 steps, which keeps the floating-point motor and the noise finite.
 - The summary rounds the limits, the resolution and the integrator to five significant digits, or to a whole number if that has more.
-- An option that's given twice takes its last value.
+- An option that's given twice takes its last value, but a second `--target` is refused, even if it's the same as the first.
 - The summary's speed error is over the whole run, so it includes the climbs to each new target.
 - A clamp or an output limit isn't drawn if it's more than four times as far from zero as its signal ever gets.
 

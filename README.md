@@ -18,6 +18,7 @@ This is a drive that only pushes, with speeds in whole rpm, a command in PWM cou
 
 - **Formats.** Qm.n has m bits before the point, counting the sign, and at most 32 bits in all. So 16-bit "Q15" is `Q1.15`.
 - **Numbers.** Write a value, which is rounded to the nearest word, or the word itself, as in `raw:164`.
+- **Targets** go in one list with commas, as in `--target 0.8,0.1`. A second `--target` is refused.
 - **Units** are yours to choose. The command, the load and the friction are torques in one unit. The inertia is the seconds that a torque of 1 takes to add 1 to the speed, so N·m, rad/s and kg·m² work together.
 - **Long runs.** Above 5,000 steps, several steps share a column of the picture. It shows their extremes, and is marked if any of them saturated. The summary's counts stay exact. A minute runs about 300 million steps, in a few megabytes.
 
@@ -121,7 +122,7 @@ Turning the figures and the verdict into text is only tested, and so is when the
 Only the controller and the drive's rounding are proved never to crash. The rest is proved to be right whenever it gives an answer.
 
 ## What's only tested
-- Reading the command line, that valid options are accepted, turning `--slowness` and `--max-settling` into steps, and that `--out` is tried first.
+- Reading the command line, that valid options are accepted, that a second `--target` is refused, turning `--slowness` and `--max-settling` into steps, and that `--out` is tried first.
 - That the command hands the accepted options to the run or the report, and passes on the report's exit code.
 - The motor's equation, and turning a word into the value that the motor and the picture get.
 - That the load and the friction are smooth and within their strengths, and how far apart their peaks are.

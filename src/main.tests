@@ -615,3 +615,10 @@ test "every target that's written is judged, or else the report is refused" (giv
     }
   })
 }
+
+test "a file that's named --target isn't a second one" with scenarios {
+  with_tool(() => {
+    expect run_command("--steps 5 --target 0.5 --out=--target").exit_code == 0
+    expect read_file("--target") is not none
+  })
+}
