@@ -622,3 +622,23 @@ test "a file that's named --target isn't a second one" with scenarios {
     expect read_file("--target") is not none
   })
 }
+
+// Three levels are 58,983 words, and the range ends at 58,982.
+test "a drive that has lost its top level shows the levels that are left" with scenarios {
+  expect_report(
+    "--target 0.8,0.3 --steps 2000 --load 0.6 --kb 0.1 --resolution 0.3 --output-range 0.9",
+    "--seeds 20 --band 0.1 --max-held-error 0.1",
+    exit_code: 3,
+    lines: """
+      Target 1: overshoot 0.061844, seed 17
+      Target 1: settling 0.555 s, seed 19
+      Target 1: held error 0.17551, seed 9, FAIL
+      Target 2: overshoot 0.055206, seed 12
+      Target 2: settling 0.371 s, seed 17
+      Target 2: held error 0.055542, seed 17
+      FAIL: 2 of 20 failed, worst seed 9
+
+      """,
+    summary_has: "output -0.89999 to 0.89999, resolution 0.3, levels -0.60001 to 0.60001\n",
+  )
+}
