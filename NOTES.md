@@ -15,6 +15,7 @@
 9. A seed gives the same figures alone as among others, and a report's picture is byte for byte that of a plain run of the worst seed.
 10. With `--resolution`, every command that the motor gets is a whole multiple of it.
 11. A report never passes if any step in the last quarter of any share, on any seed, is outside the band. The quarter is rounded up to whole steps.
+12. The levels that are shown are the lowest and the highest that the drive can send.
 
 ## Other rules
 - If back-calculation would take the integrator out of its clamp, the clamp wins, and the integrator stops at its edge.

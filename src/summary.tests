@@ -1,4 +1,5 @@
-import ./examples { CoarseTargets, SpareSteps, coarse_setup }
+import ./controller { Tuning }
+import ./examples { CoarseTargets, SpareSteps, all_samples, coarse_setup }
 import ./model
 import ./report { Criteria, judge }
 
@@ -40,4 +41,34 @@ test "a report gives its strongest load exactly when that's under three quarters
   } else {
     expect not text.contains("Load")
   }
+}
+
+type Spacing = Int where 1 <= it <= 40
+
+// In the first step, the command is at one end of its range, and in the second it's at the other.
+test "the levels that are shown are what the motor gets at each end of the output range" (
+  a: i8,
+  b: i8,
+  resolution: Spacing,
+) {
+  output = Limits { low: min(a, b), high: max(a, b) }
+  var levels = List<Int>()
+  for word in output.low..=output.high {
+    if word % resolution == 0 { levels.push(word) }
+  }
+
+  if levels.is_empty() { return }  // The options refuse such a drive.
+  coarse = coarse_setup(1, [0], 0)
+  setup = Setup {
+    ..coarse,
+    tuning: Tuning { ..coarse.tuning, output },
+    signal_format: QFormat { integer_bits: 16, fraction_bits: 2 },
+    targets: [-10_000, 10_000],
+    steps: 2,
+    resolution,
+  }
+
+  (low, high) = (levels[0], levels[levels.size - 1])
+  expect all_samples(setup).map(sample => Int(sample.sent)) == [low, high]
+  expect settings(setup)[1].ends_with(", levels {F64(low) / 4.0} to {F64(high) / 4.0}")
 }
