@@ -1,7 +1,7 @@
 # Notes
 
 ## Open questions about the spec
-- What should the motor get when the nearest multiple of `--resolution` is outside the output range? The ticket asks for the nearest multiple, but rule 2 outranks it. So the motor gets the nearest one inside the range: with `--output-range 95 --resolution 10`, a command of 95 is sent as 90. A range that holds no multiple is refused. The alternative is to refuse every range whose ends aren't multiples.
+None.
 
 ## Rules that must always hold
 1. After every step, the integrator is inside its clamp.
@@ -35,7 +35,7 @@
 - The load's and the friction's peaks come about every 0.7 times `--slowness`, counting the small ones, and their full swings about every 1.3 times.
 - Any `--slowness` of a step or more is accepted. One step can move the load by about 8 times `--load` over the slowness in steps, so at a few steps it's plain noise.
 - The inertia and the rate are from 1e-12 to 1e12, the load and the friction at most 1e12, and a run at most 10^12 steps, which keeps the floating-point motor and the noise finite.
-- The summary rounds the limits, the resolution and the integrator to five significant digits, or to a whole number if that has more.
+- The summary rounds the limits, the resolution, the levels and the integrator to five significant digits, or to a whole number if that has more.
 - An option that's given twice takes its last value, but a second `--target` is refused, even if it's the same as the first.
 - The summary's speed error is over the whole run, so it includes the climbs to each new target.
 - A clamp or an output limit isn't drawn if it's more than four times as far from zero as its signal ever gets.
@@ -47,7 +47,7 @@
 - The multiples are of the resolution's word. In Q16.16, 0.1 is a little over a tenth, so with `--output-range 1` the highest level is 0.90005.
 - The controller knows nothing of the rounding, and nothing is carried over to the next step. The integrator, the saturation counts and the marks follow from the command before it's rounded.
 - The picture's command trace shows what the motor got. The dashed lines stay at the output range, so a saturated trace can stop short of them.
-- The line about the signals ends with the resolution whenever it's given, even as `raw:1`.
+- The line about the signals ends with the resolution and the lowest and highest levels whenever a resolution is given, even as `raw:1`. They're the drive's levels, whether or not the run reached them.
 
 ### Reports
 - `--band`, `--seeds` and the three `--max-` limits are refused without `--report`, and `--report` is refused without `--band`.

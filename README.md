@@ -66,7 +66,13 @@ The motor gets the nearest whole multiple of it, with a half going away from zer
 
 - **The controller knows nothing of it,** and nothing is carried over to the next step. The integrator, the saturation counts and the marks follow from the command before it's rounded. The picture's command trace shows what the motor got.
 - **The output range still holds.** If the nearest multiple is outside it, the motor gets the nearest one inside. So with `--output-range 95 --resolution 10`, a command of 95 is sent as 90. A range that holds no multiple is refused.
-- **It's worked in words,** so `raw:1` changes no step. In Q16.16, 0.1 becomes 0.10001, and ten of those are beyond a range of 1, which leaves 0.90005 as the highest level. The summary and the picture give the resolution that was used.
+- **It's worked in words,** so `raw:1` changes no step. In Q16.16, 0.1 becomes 0.10001, and ten of those are beyond a range of 1, which leaves 0.90005 as the highest level.
+
+The summary and the picture give the resolution that was used, and the lowest and highest levels inside the output range. This is `--output-range 0.9 --resolution 0.3`, which has lost a level at each end:
+
+    Signals in Q16.16: clamp -0.8 to 0.8, output -0.89999 to 0.89999, resolution 0.3, levels -0.60001 to 0.60001
+
+To get a lost level back, widen the range a little, as with `--output-range 0.901`. Or keep the range, and give a resolution that's one word smaller, which here is `--resolution raw:19660`.
 
 ## One step
 `n` is the number of fraction bits in the gains, and `>>` rounds half away from zero. `ki` and `kb` apply once a step, so divide a per-second gain by `--rate`.
@@ -95,6 +101,7 @@ These rules are about your numbers after they're rounded to words or steps, whic
 - Each step starts where the one before it ended. The command, the integrator and the saturation that it reports are those of "One step", so all of the above holds for them.
 - The controller reads the motor's speed rounded to the nearest word, or full scale if that word is beyond the signal format.
 - What's sent to the motor is inside the output range. Without a resolution, it's the command itself. With one, it's the whole multiple in that range that's nearest to the step's command, with a half going away from zero.
+- The lowest and highest levels are those that the drive sends for a command at each end of the output range, and there's no level beyond them. Printing them is only tested.
 - The motor is moved by what's sent and by the torques that are reported, for one step's time. Each step gets the target for its share of the run, and the torques for its own number.
 - Friction never reverses the rotor or speeds it up. This assumes a friction from 0 to 1e12 and a speed under 1e55, and it's only tested that a run stays within those.
 - The counts of steps that saturated, ended at the clamp or read a clipped speed are exact.
@@ -127,7 +134,7 @@ Only the controller and the drive's rounding are proved never to crash. The rest
 - The motor's equation, and turning a word into the value that the motor and the picture get.
 - That the load and the friction are smooth and within their strengths, and how far apart their peaks are.
 - The picture, by reading the SVG back: each step's values and each column's extremes, that the command trace is what the motor got, the marks' place, size and color, the dashed limits, the time axis, the legends, that no trace hides another, and that columns are shared only above 5,000 steps.
-- The summary's wording, that it prints each count in its place, its resolution, its range for the integrator and its speed error.
+- The summary's wording, that it prints each count in its place, its resolution and levels, its range for the integrator and its speed error.
 - A report's wording, its rounding and its FAIL marks, and that its summary and picture are byte for byte those of a plain run.
 - That the same options and seed give the same bytes. The tests keep some seeds' torques, and checksums of the three pictures above, so they notice a change that alters those runs. The compiler also checks that setting up, running, judging and drawing use no clock, file or unseeded randomness.
 

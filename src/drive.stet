@@ -53,3 +53,20 @@ pub fn nearest_level(command: Word, resolution: Resolution, output: Limits) -> W
   if nearest < output.low { return nearest + resolution }
   nearest
 }
+
+// The lowest and the highest levels in the output range.
+pub fn outer_levels(output: Limits, resolution: Resolution) -> Limits {
+  require has_level(output, resolution)
+
+  // Rule 12: the drive sends each of these for some command, and never anything beyond them.
+  claim is_nearest_level(result.low, output.low, resolution, output)
+  claim is_nearest_level(result.high, output.high, resolution, output)
+  claim every word in output.low..=output.high {
+    if is_level(word, resolution, output) { result.low <= word <= result.high }
+  }
+
+  Limits {
+    low: nearest_level(output.low, resolution, output),
+    high: nearest_level(output.high, resolution, output),
+  }
+}

@@ -307,20 +307,32 @@ test "a report whose picture is lost ends with 1, whatever the verdict" with sce
   })
 }
 
-test "the line about the signals ends with the resolution, in the summary and the picture"
+test "the line about the signals ends with the drive, in the summary and the picture"
     with scenarios {
   (options, line) = each(
     (
       "--signal-format Q16.0 --clamp 0..800 --output-range 0..1000 --target 500 --resolution 125",
-      "Signals in Q16.0: clamp 0 to 800, output 0 to 1000, resolution 125",
+      "Signals in Q16.0: clamp 0 to 800, output 0 to 1000, resolution 125, levels 0 to 1000",
     ),
     (
       "--resolution 0.1",
-      "Signals in Q16.16: clamp -0.8 to 0.8, output -0.95 to 0.95, resolution 0.10001",
+      "Signals in Q16.16: clamp -0.8 to 0.8, output -0.95 to 0.95, resolution 0.10001, "
+        + "levels -0.90005 to 0.90005",
     ),
     (
       "--resolution raw:1",
-      "Signals in Q16.16: clamp -0.8 to 0.8, output -0.95 to 0.95, resolution 0.000015259",
+      "Signals in Q16.16: clamp -0.8 to 0.8, output -0.95 to 0.95, resolution 0.000015259, "
+        + "levels -0.95 to 0.95",
+    ),
+    (
+      "--output-range 0.901 --resolution 0.3",
+      "Signals in Q16.16: clamp -0.8 to 0.8, output -0.901 to 0.901, resolution 0.3, "
+        + "levels -0.90001 to 0.90001",
+    ),
+    (
+      "--output-range 0.9 --resolution raw:19660",
+      "Signals in Q16.16: clamp -0.8 to 0.8, output -0.89999 to 0.89999, resolution 0.29999, "
+        + "levels -0.89996 to 0.89996",
     ),
   )
 
@@ -335,8 +347,9 @@ test "a resolution of raw:1 changes nothing else in the picture or the summary" 
   with_tool(() => {
     plain = run_command("--steps 500")
     finest = run_command("--steps 500 --resolution raw:1")
-    expect finest.stdout.replace(", resolution 0.000015259", "") == plain.stdout
-    expect finest.stderr.replace(", resolution 0.000015259", "") == plain.stderr
+    drive = ", resolution 0.000015259, levels -0.95 to 0.95"
+    expect finest.stdout.replace(drive, "") == plain.stdout
+    expect finest.stderr.replace(drive, "") == plain.stderr
   })
 }
 
@@ -498,7 +511,7 @@ test "a loop that hunts for ever fails, wherever the run stops" with scenarios {
       FAIL: 1 of 1 failed, worst seed 1
 
       """,
-    summary_has: "resolution 1",
+    summary_has: "resolution 1, levels -1 to 1",
   )
 }
 

@@ -1,5 +1,6 @@
 // A run or a report in words: what was asked for, and what came of it.
 import ./controller { Gain, Limits }
+import ./drive { outer_levels }
 import ./q_format { QFormat }
 import ./recording { Recording }
 import ./report { Finding, Report }
@@ -24,21 +25,26 @@ pub fn settings(setup: Setup) -> List<Text> {
     "ki {gain_text(tuning.integral, setup.gain_format)}",
     "kb {gain_text(tuning.back_calculation, setup.gain_format)}",
   ]
-  clamp = limits_text(tuning.clamp, setup.signal_format)
-  output = limits_text(tuning.output, setup.signal_format)
-  resolution = match setup.resolution {
-    some(word) => ", resolution {brief(setup.signal_format.value(word))}"
-    none => ""
-  }
 
   disturbance = setup.disturbance
   slowness = brief(disturbance.slowness / setup.rate)
   [
     "Gains in {setup.gain_format}: {gains.join(", ")}",
-    "Signals in {setup.signal_format}: clamp {clamp}, output {output}{resolution}",
+    signals(setup),
     "Motor: inertia {setup.inertia}, load up to {disturbance.load}, "
       + "friction up to {disturbance.friction}, slowness {slowness} s, seed {disturbance.seed}",
   ]
+}
+
+fn signals(setup: Setup) -> Text {
+  format = setup.signal_format
+  output = setup.tuning.output
+  line = "Signals in {format}: clamp {limits_text(setup.tuning.clamp, format)}, "
+    + "output {limits_text(output, format)}"
+
+  resolution = setup.resolution else return line
+  levels = limits_text(outer_levels(output, resolution), format)
+  "{line}, resolution {brief(format.value(resolution))}, levels {levels}"
 }
 
 fn gain_text(gain: Gain, format: QFormat) -> Text { "{brief(format.value(gain))} (raw {gain})" }

@@ -81,12 +81,17 @@ for format in Q32.0 Q1.31; do
 done
 
 # At the ends of the widest range, the nearest multiple of a resolution may not fit in a word.
-for resolution in raw:2 raw:3 raw:1073741825 $most; do
+expect_widest_levels() {
   expect_exit 0 "$PROGRAM" --signal-format Q32.0 --kp $most --clamp 0 --inertia 1e6 \
-    --output-range raw:-2147483648..$most --target $most,raw:-2147483648 --resolution $resolution
+    --output-range raw:-2147483648..$most --target $most,raw:-2147483648 --resolution "raw:$1"
   expect_text err '2,000 high, 2,000 low'
-  expect_text err "resolution ${resolution#raw:}"
-done
+  expect_text err "resolution $1, levels $2"
+}
+
+expect_widest_levels 2 '-2147483648 to 2147483646'
+expect_widest_levels 3 '-2147483646 to 2147483646'
+expect_widest_levels 1073741825 '-1073741825 to 1073741825'
+expect_widest_levels 2147483647 '-2147483647 to 2147483647'
 
 # A report that can't be written gives 1, for a pass or a fail, and its picture is still saved.
 to_full_disk() { "$@" > /dev/full; }
