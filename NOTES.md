@@ -48,6 +48,7 @@ None.
 - The controller knows nothing of the rounding, and nothing is carried over to the next step. The integrator, the saturation counts and the marks follow from the command before it's rounded.
 - The picture's command trace shows what the motor got. The dashed lines stay at the output range, so a saturated trace can stop short of them.
 - The line about the signals ends with the resolution and the lowest and highest levels whenever a resolution is given, even as `raw:1`. They're the drive's levels, whether or not the run reached them.
+- If that line has more than 130 characters, the settings under the picture are in a smaller font, so that it fits.
 
 ### Reports
 - `--band`, `--seeds` and the three `--max-` limits are refused without `--report`, and `--report` is refused without `--band`.

@@ -133,7 +133,7 @@ Only the controller and the drive's rounding are proved never to crash. The rest
 - That the command hands the accepted options to the run or the report, and passes on the report's exit code.
 - The motor's equation, and turning a word into the value that the motor and the picture get.
 - That the load and the friction are smooth and within their strengths, and how far apart their peaks are.
-- The picture, by reading the SVG back: each step's values and each column's extremes, that the command trace is what the motor got, the marks' place, size and color, the dashed limits, the time axis, the legends, that no trace hides another, and that columns are shared only above 5,000 steps.
+- The picture, by reading the SVG back: each step's values and each column's extremes, that the command trace is what the motor got, the marks' place, size and color, the dashed limits, the time axis, the legends, that no trace hides another, that the line about the signals fits, by an estimate of its width, and that columns are shared only above 5,000 steps.
 - The summary's wording, that it prints each count in its place, its resolution and levels, its range for the integrator and its speed error.
 - A report's wording, its rounding and its FAIL marks, and that its summary and picture are byte for byte those of a plain run.
 - That the same options and seed give the same bytes. The tests keep some seeds' torques, and checksums of the three pictures above, so they notice a change that alters those runs. The compiler also checks that setting up, running, judging and drawing use no clock, file or unseeded randomness.

@@ -10,6 +10,7 @@ import ./summary
 const page_width = 1120
 const left = 80
 const right = 1080
+const usual_font_size = 13
 const line_height = 18
 const heading_height = 34
 const mark_height = 11
@@ -79,7 +80,7 @@ pub fn svg(recording: Recording) -> Text uses nothing {
   }
 
   y += line_height
-  add_lines(edit parts, edit y, summary.settings(recording.setup))
+  add_lines(edit parts, edit y, summary.settings(recording.setup), settings_font_size(recording))
   if recording.steps_per_column > 1 {
     note = "Drawn {summary.steps_text(recording.steps_per_column)} at a time, "
       + "with their extremes, and marked if any of them saturated"
@@ -98,10 +99,16 @@ pub fn svg(recording: Recording) -> Text uses nothing {
   page.xml()
 }
 
-fn add_lines(edit parts: List<Html>, edit y: Int, lines: [Text]) {
+// With a drive's levels, the line about the signals can have 158 characters. In a wide font, such
+// as DejaVu Sans, that's too many for the usual size.
+fn settings_font_size(recording: Recording) -> Int {
+  if summary.signals(recording.setup).size > 130 { 11 } else { usual_font_size }
+}
+
+fn add_lines(edit parts: List<Html>, edit y: Int, lines: [Text], font_size: Int = usual_font_size) {
   for line in lines {
     y += line_height
-    parts.push("<text x='{left}' y='{y}' font-size='13'>{line}</text>\n")
+    parts.push("<text x='{left}' y='{y}' font-size='{font_size}'>{line}</text>\n")
   }
 }
 

@@ -2,6 +2,7 @@
 import ./controller { Tuning }
 import ./examples { all_samples, calm_setup, drive_setup, one, stormy_setup }
 import ./motor { Disturbance }
+import ./q_format { QFormat }
 import ./recording { record }
 import ./simulation { Sample, Setup }
 
@@ -363,4 +364,37 @@ test "the most extreme motors and loads are drawn inside the page" {
     points = shapes(picture, signal.name)[0]
     expect points.all(point => 80.0 <= point.x <= 1080.0 and 0.0 < point.y < height)
   }
+}
+
+// A generous estimate in ems for DejaVu Sans, which is a common sans-serif and one of the widest.
+fn text_width(text: Str) -> F64 {
+  F64(text.bytes.sum(letter => if " ,.:-il".has(letter) { 37 } else { 64 })) / 100.0
+}
+
+type Digits = Int where 0 <= it <= 8
+
+test "the line about the signals fits under the panels, however long its numbers" (
+  digits: [Digits; 2],
+) {
+  fraction_bits = each(0, 16, 20, 31)
+  clamp = -3 * 10.pow(digits[0])
+  resolution = 3 * 10.pow(digits[1])
+  calm = calm_setup()
+  setup = Setup {
+    ..calm,
+    tuning: Tuning {
+      ..calm.tuning,
+      clamp: Limits { low: 7 * clamp, high: clamp },
+      output: Limits { low: -7 * resolution, high: -resolution },
+    },
+    signal_format: QFormat { integer_bits: 32 - fraction_bits, fraction_bits },
+    steps: 1,
+    resolution,
+  }
+
+  element = only_element(svg(record(setup, 1)), ">Signals in ")
+  line = between(element, "'>", "</text>")
+  font_size = number(attribute(element, "font-size"))
+  expect line == summary.settings(setup)[1] and font_size >= 11.0
+  expect number(attribute(element, "x")) + font_size * text_width(line) <= 1080.0
 }

@@ -36,7 +36,7 @@ pub fn settings(setup: Setup) -> List<Text> {
   ]
 }
 
-fn signals(setup: Setup) -> Text {
+pub fn signals(setup: Setup) -> Text {
   format = setup.signal_format
   output = setup.tuning.output
   line = "Signals in {format}: clamp {limits_text(setup.tuning.clamp, format)}, "
