@@ -210,6 +210,8 @@ fn measure_share(edit simulation: Simulation, steps: Size, previous: Int, band: 
 
     invariant overshoot >= 0,
       is_overshoot(overshoot, simulation.samples, start, start + step, previous)
+
+    // Every step since `steps_to_settle` has been inside the band.
     invariant settles_after(steps_to_settle, simulation.samples, start, start + step, band)
     invariant held_error >= 0,
       is_largest_error(held_error, simulation.samples, start + steps / 2, start + step)

@@ -173,8 +173,6 @@ pub fn judge(setup: Setup, criteria: Criteria) -> Report uses nothing {
     // Each seed so far has had its own run.
     invariant runs.size == count, are_runs_of(runs, setup, criteria.band)
 
-    invariant is_strongest_of_runs(strongest_load, runs)
-
     // A finding may be replaced, but none is added or dropped.
     invariant lists_every_figure(findings, setup.targets.size)
 

@@ -27,10 +27,7 @@ pub proof fn a_pass_stays_in_the_band(report: Report, count: Int, share: Int, st
   claim error_of(report.runs[count].samples[step]) <= report.criteria.band
 
   run = report.runs[count]
-  prove first_step(run.setup, share) == start and first_step(run.setup, share + 1) == end
   prove failures(run.targets[share], report.criteria) == 0
-  prove run.targets[share].settling != :unsettled
-  prove end - (end - start + 3) / 4 <= step
 }
 
 // Nor if a speed ran past its target by more than the limit, in the direction that the target had
