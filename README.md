@@ -72,7 +72,7 @@ The summary and the picture give the resolution that was used, and the lowest an
 
     Signals in Q16.16: clamp -0.8 to 0.8, output -0.89999 to 0.89999, resolution 0.3, levels -0.60001 to 0.60001
 
-To get a lost level back, widen the range a little, as with `--output-range 0.901`. Or keep the range, and give a resolution that's one word smaller, which here is `--resolution raw:19660`.
+To get a lost level back, widen the range a little, as with `--output-range 0.901`. Or, if the range includes zero, keep it and give a resolution that's one word smaller, which here is `--resolution raw:19660`.
 
 ## One step
 `n` is the number of fraction bits in the gains, and `>>` rounds half away from zero. `ki` and `kb` apply once a step, so divide a per-second gain by `--rate`.

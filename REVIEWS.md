@@ -1,4 +1,5 @@
 # Reviews
+The owner has decided the gaps below. The program has since changed for 1, 2, 6, 7 and 8, as README.md describes, and the others stay as they are.
 
 ## 2027-01-07, after `--resolution`
 **No bug found.** There are five gaps for the owner to decide, below.
