@@ -58,7 +58,7 @@ pub fn nearest_level(command: Word, resolution: Resolution, output: Limits) -> W
 pub fn outer_levels(output: Limits, resolution: Resolution) -> Limits {
   require has_level(output, resolution)
 
-  // Rule 12: the drive sends each of these for some command, and never anything beyond them.
+  // Rule 10: the drive sends each of these for some command, and never anything beyond them.
   claim is_nearest_level(result.low, output.low, resolution, output)
   claim is_nearest_level(result.high, output.high, resolution, output)
   claim every word in output.low..=output.high {

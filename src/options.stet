@@ -285,7 +285,7 @@ fn resolution_word(number: Number, format: QFormat, output: Limits) -> Resolutio
   resolution = nonnegative_word(name, number, format)
   if resolution == 0 { fail BadOption { name, problem: "has to be above zero" } }
 
-  // Such a drive would break rule 2 or rule 10, whatever it sent.
+  // Such a drive would break rule 2, whatever it sent.
   if not has_level(output, resolution) {
     problem = "{number} has no multiple in --output-range: "
       + "in words, it's {resolution}, and the range is {output.low} to {output.high}"

@@ -179,7 +179,7 @@ pub fn Simulation.step(edit self) -> Sample? {
       and @setup.tuning.output.low <= sample.sent <= @setup.tuning.output.high
   }
 
-  // Rule 10: the motor only gets whole multiples of the resolution.
+  // Rule 2: the motor only gets whole multiples of the resolution.
   claim if result is some(sample) and @setup.resolution is some(resolution) {
     sample.sent % resolution == 0
   }

@@ -14,8 +14,8 @@ pub proof fn a_pass_has_no_clipped_step(report: Report, count: Int, step: Int) {
   )
 }
 
-// Rule 11: nor if any seed's speed was outside the band on a step that reaches into the last
-// quarter of a share.
+// Rule 8: nor if any seed's speed was outside the band on a step that reaches into the last quarter
+// of a share.
 pub proof fn a_pass_stays_in_the_band(report: Report, count: Int, share: Int, step: Int) {
   spec start = first_step(report.setup, share)
   spec end = first_step(report.setup, share + 1)
