@@ -1,5 +1,5 @@
 import ./controller { Limits, Tuning }
-import ./examples { CoarseTargets, SpareSteps, calm_setup, coarse_setup, drive_setup }
+import ./fixtures { FourBitTargets, SpareSteps, calm_setup, four_bit_setup, lopsided_setup }
 import ./fixed { Word }
 import ./model
 import ./q_format { QFormat }
@@ -95,18 +95,18 @@ test is_worse {
   :unsettled, :unsettled         => false
 }
 
-test "a short, coarse run's figures agree with a plain model" (
+test "a short four-bit run's figures agree with a plain model" (
   seed: u64,
-  targets: CoarseTargets,
+  targets: FourBitTargets,
   spare_steps: SpareSteps,
 ) {
-  setup = coarse_setup(seed, targets, spare_steps)
+  setup = four_bit_setup(seed, targets, spare_steps)
   for band in 0..4 {
     expect measure(setup, band).targets == model.figures_for(setup, band)
   }
 }
 
-test "a drive's figures agree with a plain model" (seed: u64, band: u8) {
-  setup = Setup { ..drive_setup(seed), steps: 601 }
+test "a lopsided run's figures agree with a plain model" (seed: u64, band: u8) {
+  setup = Setup { ..lopsided_setup(seed), steps: 601 }
   expect measure(setup, band).targets == model.figures_for(setup, band)
 }

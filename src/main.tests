@@ -1,6 +1,6 @@
 // These tests run the real main on a simulated machine.
 import server/scenarios { CommandResult, main_host, read_file, run_command, write_file }
-import ./examples { CoarseTargets }
+import ./fixtures { FourBitTargets }
 
 fn with_tool(scene: fn()) { scenarios.run(main, autostart: false, scene) }
 
@@ -609,7 +609,7 @@ test "a second --target is refused, in a plain run or a report" with scenarios {
   })
 }
 
-data TargetUse { targets: CoarseTargets, is_joined: Bool }
+data TargetUse { targets: FourBitTargets, is_joined: Bool }
 type TargetUses = List<TargetUse> where 1 <= it.size <= 3
 
 test "every target that's written is judged, or else the report is refused" (given: TargetUses)

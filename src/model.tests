@@ -1,5 +1,5 @@
 // A report's rules, written slowly and plainly, for tests to compare the program with.
-import ./examples { all_samples }
+import ./fixtures { all_samples }
 import ./figures { Figure, Figures, Value }
 import ./report { Criteria, Finding }
 import ./simulation { Sample, Setup }

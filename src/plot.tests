@@ -1,6 +1,6 @@
 // These tests read the picture as a person would, by its labels, and compare it with the run.
 import ./controller { Tuning }
-import ./examples { all_samples, calm_setup, drive_setup, one, stormy_setup }
+import ./fixtures { all_samples, calm_setup, lopsided_setup, one, stormy_setup }
 import ./motor { Disturbance }
 import ./q_format { QFormat }
 import ./recording { record }
@@ -161,7 +161,7 @@ fn dashed_lines(panel: Str) -> List<F64> {
 }
 
 test "the dashed lines are at the output range and the clamp, and are named for them" {
-  picture = svg(record(drive_setup(1), 600))
+  picture = svg(record(lopsided_setup(1), 600))
   command = panel_titled(picture, "Command")
   integrator = panel_titled(picture, "Integrator")
   expect dashed_lines(command) == [-200.0, 1000.0] and command.contains("- - output range<")
@@ -177,15 +177,15 @@ test "a limit is drawn up to four times as far from zero as its signal gets" {
   )
 
   // The only step takes the integrator to 25, or to -25.
-  drive = drive_setup(1)
-  tuning = Tuning { ..drive.tuning, integral: 4096, back_calculation: 0, clamp }
-  setup = Setup { ..drive, tuning, targets: [each(100, -100)], steps: 1 }
+  lopsided = lopsided_setup(1)
+  tuning = Tuning { ..lopsided.tuning, integral: 4096, back_calculation: 0, clamp }
+  setup = Setup { ..lopsided, tuning, targets: [each(100, -100)], steps: 1 }
   expect dashed_lines(panel_titled(svg(record(setup, 1)), "Integrator")) == expected
 }
 
 test "the time axis is in seconds, from the start of the run to its end" {
   (rate, steps, last_label) = each((2000.0, 600, "0.3 s"), (0.5, 47, "90 s"), (1e5, 1, "0.00001 s"))
-  picture = svg(record(Setup { ..drive_setup(1), rate, steps }, 7))
+  picture = svg(record(Setup { ..lopsided_setup(1), rate, steps }, 7))
   labels = elements(picture, "text-anchor='middle'")
   expect labels.size >= 5 and labels[0].ends_with(">0 s</text>")
   expect labels[labels.size - 1].ends_with(">{last_label}</text>")
@@ -208,7 +208,7 @@ test "each trace is in its own panel, right across it, in the color of its name"
     ("friction", "Load", "friction"),
   )
 
-  panel = panel_titled(svg(record(drive_setup(1), each(7, 600))), title)
+  panel = panel_titled(svg(record(lopsided_setup(1), each(7, 600))), title)
   color = legend_color(panel, label)
   element = only_element(panel, "stroke='{color}'")
   expect attribute(element, "class") == class and attribute(element, "fill") == "none"
@@ -244,7 +244,7 @@ fn painted(traces: [Text], channel: Int) -> F64 {
 
 test "every trace changes the color of a spot, even if the others in its panel cover it" {
   panel = each(Panel.all)
-  traces = elements(panel_titled(svg(record(drive_setup(1), 7)), panel.title), "stroke-width")
+  traces = elements(panel_titled(svg(record(lopsided_setup(1), 7)), panel.title), "stroke-width")
   expect traces.size == panel.signals().size
   for element in traces {
     others = traces.filter(other => other != element)
@@ -254,7 +254,7 @@ test "every trace changes the color of a spot, even if the others in its panel c
 }
 
 test "the panels run down the page without overlapping" {
-  picture = svg(record(drive_setup(1), each(7, 600)))
+  picture = svg(record(lopsided_setup(1), each(7, 600)))
   var above = 0.0
   for title in ["Saturated", "Speed", "Command", "Integrator", "Load"] {
     (top, bottom) = frame_of(panel_titled(picture, title))
@@ -307,7 +307,7 @@ fn is_rectangle(box: [Point], top: F64, bottom: F64) -> Bool {
 }
 
 test "each side's marks fill their own row of the strip, in the legend's color" {
-  strip = panel_titled(svg(record(drive_setup(1), each(7, 600))), "Saturated")
+  strip = panel_titled(svg(record(lopsided_setup(1), each(7, 600))), "Saturated")
   (top, bottom) = frame_of(strip)
   middle = (top + bottom) / 2.0
   expect bottom - top >= 20.0
@@ -335,7 +335,7 @@ test "a lone saturated step that's too narrow to see still has an outline" {
 }
 
 test "every panel is shaded from top to bottom wherever the strip is marked" {
-  picture = svg(record(drive_setup(1), 600))
+  picture = svg(record(lopsided_setup(1), 600))
   panel = panel_titled(picture, each("Speed", "Command", "Integrator", "Load"))
   (top, bottom) = frame_of(panel)
   mark = only_element(picture, "class='saturated-{each("high", "low")}'")

@@ -1,4 +1,4 @@
-import ./examples { all_samples, drive_setup, one, stormy_setup }
+import ./fixtures { all_samples, lopsided_setup, one, stormy_setup }
 import ./q_format { QFormat }
 
 type ColumnLimit = Int where 1 <= it <= 700
@@ -49,7 +49,7 @@ test "the totals count every step, however few columns there are" (seed: u64) {
 }
 
 test "the columns and the error are in the signal format, and not the gains'" (seed: u64) {
-  setup = Setup { ..drive_setup(seed), resolution: each(none, 480) }
+  setup = Setup { ..lopsided_setup(seed), resolution: each(none, 480) }
   samples = all_samples(setup)
   recording = record(setup, 600)
   for step, sample in samples {

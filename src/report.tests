@@ -1,4 +1,4 @@
-import ./examples { CoarseTargets, SpareSteps, calm_setup, coarse_setup, drive_setup }
+import ./fixtures { FourBitTargets, SpareSteps, calm_setup, four_bit_setup, lopsided_setup }
 import ./model { Verdict }
 
 fn verdict_of(report: Report) -> Verdict {
@@ -37,7 +37,7 @@ test "when every seed does the same, the lowest is named, up to the largest seed
 }
 
 test "one seed that's one word over a limit fails the report, and is the worst" {
-  setup = drive_setup(1)
+  setup = lopsided_setup(1)
   loose = Criteria { band: 20_000, seeds: 8 }
   overshoots = judge(setup, loose).findings.filter(finding => finding.figure == :overshoot)
   worst = overshoots.max_by(finding => words(finding.value)) else panic("there are three targets")
@@ -56,13 +56,13 @@ type Small = Int where 0 <= it <= 9
 
 test "a report agrees with a plain model" (
   seed: u32,
-  targets: CoarseTargets,
+  targets: FourBitTargets,
   spare_steps: SpareSteps,
   seeds: FewSeeds,
   band: Small,
   limits: [Small?; 3],
 ) {
-  setup = coarse_setup(seed, targets, spare_steps)
+  setup = four_bit_setup(seed, targets, spare_steps)
   criteria = Criteria {
     band,
     seeds,
@@ -78,7 +78,7 @@ test "a report agrees with a plain model" (
 }
 
 test "a seed gives the same figures alone as among others" (seed: u32) {
-  setup = drive_setup(seed)
+  setup = lopsided_setup(seed)
   for at, finding in judge(setup, Criteria { band: 400, seeds: 4 }).findings {
     expect judge(setup.with_seed(finding.seed), Criteria { band: 400 }).findings[at] == finding
   }

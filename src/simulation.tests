@@ -1,5 +1,5 @@
 import ./controller { Limits }
-import ./examples { all_samples, calm_setup, drive_setup, one, stormy_setup }
+import ./fixtures { all_samples, calm_setup, lopsided_setup, one, stormy_setup }
 
 test "a calm loop starts at full torque, and settles on its target" {
   samples = all_samples(calm_setup())
@@ -105,10 +105,10 @@ test "the controller acts on the word that's nearest to the speed" (seed: u64) {
   }
 }
 
-// "One step" from README.md, with the numbers of `drive_setup` written out.
+// "One step" from README.md, with the numbers of `lopsided_setup` written out.
 test "a whole run agrees with a plain model of the loop" (seed: u64) {
   // Both ends of the output range are levels at 400. At 480, -800 is nearest to one outside it.
-  setup = Setup { ..drive_setup(seed), resolution: each(none, 400, 480) }
+  setup = Setup { ..lopsided_setup(seed), resolution: each(none, 400, 480) }
   samples = all_samples(setup)
   var speed = 0.0, integrator = 0
   for step, sample in samples {
@@ -142,7 +142,8 @@ test "a whole run agrees with a plain model of the loop" (seed: u64) {
 }
 
 test "a resolution of one word changes no step" (seed: u64) {
-  expect all_samples(Setup { ..drive_setup(seed), resolution: 1 }) == all_samples(drive_setup(seed))
+  expect all_samples(Setup { ..lopsided_setup(seed), resolution: 1 })
+    == all_samples(lopsided_setup(seed))
 }
 
 test "commands that are too small for the drive never add up to a level" {

@@ -1,5 +1,5 @@
 import ./controller { Tuning }
-import ./examples { CoarseTargets, SpareSteps, all_samples, coarse_setup }
+import ./fixtures { FourBitTargets, SpareSteps, all_samples, four_bit_setup }
 import ./model
 import ./report { Criteria, judge }
 
@@ -24,12 +24,12 @@ type FewSeeds = Int where 1 <= it <= 4
 
 test "a report gives its strongest load exactly when that's under three quarters of --load" (
   seed: u32,
-  targets: CoarseTargets,
+  targets: FourBitTargets,
   spare_steps: SpareSteps,
   seeds: FewSeeds,
 ) {
   (load, shown) = each((0.0, "0"), (4.0, "4"), (1.234567, "1.2346"), (1e12, "1000000000000"))
-  var setup = coarse_setup(seed, targets, spare_steps)
+  var setup = four_bit_setup(seed, targets, spare_steps)
   setup.disturbance.load = load
   strongest = model.strongest_load_for(setup, seeds)
 
@@ -58,10 +58,10 @@ test "the levels that are shown are what the motor gets at each end of the outpu
   }
 
   if levels.is_empty() { return }  // The options refuse such a drive.
-  coarse = coarse_setup(1, [0], 0)
+  four_bit = four_bit_setup(1, [0], 0)
   setup = Setup {
-    ..coarse,
-    tuning: Tuning { ..coarse.tuning, output },
+    ..four_bit,
+    tuning: Tuning { ..four_bit.tuning, output },
     signal_format: QFormat { integer_bits: 16, fraction_bits: 2 },
     targets: [-10_000, 10_000],
     steps: 2,

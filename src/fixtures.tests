@@ -36,9 +36,9 @@ pub fn stormy_setup(seed: u64) -> Setup {
   }
 }
 
-// A drive with lopsided limits, whose signals are in quarters. It shares no format, rate or
+// A loop with lopsided limits, whose signals are in quarters. It shares no format, rate or
 // symmetry with the setups above, so a mix-up that they'd hide shows here.
-pub fn drive_setup(seed: u64) -> Setup {
+pub fn lopsided_setup(seed: u64) -> Setup {
   Setup {
     tuning: Tuning {
       proportional: 10240,
@@ -64,12 +64,12 @@ pub fn all_samples(setup: Setup) -> List<Sample> {
   samples
 }
 
-pub type CoarseTarget = Word where -8 <= it <= 7
-pub type CoarseTargets = List<CoarseTarget> where 1 <= it.size <= 4
+pub type FourBitTarget = Word where -8 <= it <= 7
+pub type FourBitTargets = List<FourBitTarget> where 1 <= it.size <= 4
 pub type SpareSteps = Int where 0 <= it <= 30
 
 // A short, rough run in Q4.0. With so few words, readings often tie, meet their target or clip.
-pub fn coarse_setup(seed: u64, targets: CoarseTargets, spare_steps: SpareSteps) -> Setup {
+pub fn four_bit_setup(seed: u64, targets: FourBitTargets, spare_steps: SpareSteps) -> Setup {
   Setup {
     tuning: Tuning {
       proportional: 3,
