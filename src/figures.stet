@@ -117,7 +117,7 @@ spec fn are_figures_of(
     }
 }
 
-pub spec fn first_step(setup: Setup, share: Int) -> Int {
+pub spec fn first_step_of_share(setup: Setup, share: Int) -> Int {
   (share * setup.steps).ceil_div(setup.targets.size)
 }
 
@@ -125,27 +125,27 @@ pub spec fn target_before(setup: Setup, share: Int) -> Int { setup.targets.get(s
 
 // A share's steps are just those that the run gives its target to, so every step is in one.
 pub proof fn shares_follow_the_schedule(setup: Setup, share: Int, step: Int) {
-  claim (first_step(setup, share) <= step < first_step(setup, share + 1))
+  claim (first_step_of_share(setup, share) <= step < first_step_of_share(setup, share + 1))
     == ((step * setup.targets.size).floor_div(setup.steps) == share)
 }
 
 pub type Measurement {
   pub readonly setup: Setup,
-  pub readonly band: Int,  // in words
-  pub readonly targets: List<Figures>,
+  pub readonly band: Int,                     // in words
+  pub readonly share_figures: List<Figures>,  // for each share in turn
   pub readonly strongest_load: F64,
   pub readonly samples: ProofOnly<List<Sample>>,
 }
   // Rule 8: these are the figures of a whole run, with no step left out.
   claim @samples.size == @setup.steps, is_run_of(@samples, @setup)
   claim is_strongest_load(@strongest_load, @samples)
-  claim @targets.size == @setup.targets.size
-  claim every share, figures in @targets {
+  claim @share_figures.size == @setup.targets.size
+  claim every share, figures in @share_figures {
     are_figures_of(
       figures,
       @samples,
-      first_step(@setup, share),
-      first_step(@setup, share + 1),
+      first_step_of_share(@setup, share),
+      first_step_of_share(@setup, share + 1),
       target_before(@setup, share),
       @band,
     )
@@ -157,16 +157,16 @@ pub fn measure(setup: Setup, band: Int) -> Measurement uses nothing {
 
   claim identical(result.setup, setup), result.band == band
 
-  var simulation = Simulation(setup), targets = List<Figures>()
+  var simulation = Simulation(setup), share_figures = List<Figures>()
   for share in 0..setup.targets.size {
-    invariant identical(simulation.setup, setup), targets.size == share
-    invariant simulation.samples.size == first_step(setup, share)
-    invariant every at, figures in targets {
+    invariant identical(simulation.setup, setup), share_figures.size == share
+    invariant simulation.samples.size == first_step_of_share(setup, share)
+    invariant every at, figures in share_figures {
       are_figures_of(
         figures,
         simulation.samples,
-        first_step(setup, at),
-        first_step(setup, at + 1),
+        first_step_of_share(setup, at),
+        first_step_of_share(setup, at + 1),
         target_before(setup, at),
         band,
       )
@@ -174,13 +174,13 @@ pub fn measure(setup: Setup, band: Int) -> Measurement uses nothing {
 
     steps = share_start(setup, share + 1) - share_start(setup, share)
     previous = if share == 0 { 0 } else { setup.targets[share - 1] }
-    targets.push(measure_share(edit simulation, steps, previous, band))
+    share_figures.push(measure_share(edit simulation, steps, previous, band))
   }
 
   Measurement {
     setup,
     band,
-    targets,
+    share_figures,
     strongest_load: simulation.strongest_load,
     samples: simulation.samples,
   }
@@ -188,7 +188,7 @@ pub fn measure(setup: Setup, band: Int) -> Measurement uses nothing {
 
 // The first step that has this target. One past the last target, it's the end of the run.
 fn share_start(setup: Setup, share: Int) -> Int {
-  claim result == first_step(setup, share)
+  claim result == first_step_of_share(setup, share)
 
   share.mul_div(setup.steps, setup.targets.size, :ceiling) else panic("a share is inside the run")
 }

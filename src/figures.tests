@@ -19,7 +19,7 @@ fn ramp(slope: Word, take targets: List<Word>, steps: Int, bits: Int = 8) -> Set
 }
 
 fn ramp_figure(figure: Figure, slope: Word, target: Word, steps: Int, band: Int = 0) -> Value {
-  measure(ramp(slope, [target], steps), band).targets[0].value(figure)
+  measure(ramp(slope, [target], steps), band).share_figures[0].value(figure)
 }
 
 test "the first target's overshoot is on the side away from zero" {
@@ -47,7 +47,7 @@ test "a side is left out only if the first reading and the previous target are b
 
   sign = each(1, -1)
   setup = ramp(sign, [previous * sign, target * sign], steps: 8)
-  expect measure(setup, band: 0).targets[1].overshoot == overshoot
+  expect measure(setup, band: 0).share_figures[1].overshoot == overshoot
 }
 
 // The distances from the target are 4, 3, 2, 1, 0 and 1.
@@ -74,7 +74,7 @@ test "the held error is over the second half, with an odd share's middle step" {
 
 // The shares read 0, 50 and 100, and then 127 twice, since Q8.0 ends there.
 test "a repeated target has its own figures, from the speeds as they were read" {
-  expect measure(ramp(50, [90, 90], steps: 5), band: 37).targets == [
+  expect measure(ramp(50, [90, 90], steps: 5), band: 37).share_figures == [
     Figures { overshoot: 10, settling: :measured(2), held_error: 40, clipped_steps: 0 },
     Figures { overshoot: 37, settling: :measured(0), held_error: 37, clipped_steps: 2 },
   ]
@@ -82,7 +82,7 @@ test "a repeated target has its own figures, from the speeds as they were read" 
 
 test "a distance can be more than a word holds" {
   setup = ramp(2147483647, [-2147483648], steps: 2, bits: 32)
-  expect measure(setup, band: 0).targets[0].held_error == 4294967295
+  expect measure(setup, band: 0).share_figures[0].held_error == 4294967295
 }
 
 fn is_worse(value: Value, other: Value) -> Bool { value.is_worse_than(other) }
@@ -102,11 +102,11 @@ test "a short four-bit run's figures agree with a plain model" (
 ) {
   setup = four_bit_setup(seed, targets, spare_steps)
   for band in 0..4 {
-    expect measure(setup, band).targets == model.figures_for(setup, band)
+    expect measure(setup, band).share_figures == model.figures_for(setup, band)
   }
 }
 
 test "a lopsided run's figures agree with a plain model" (seed: u64, band: u8) {
   setup = Setup { ..lopsided_setup(seed), steps: 601 }
-  expect measure(setup, band).targets == model.figures_for(setup, band)
+  expect measure(setup, band).share_figures == model.figures_for(setup, band)
 }

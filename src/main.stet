@@ -3,7 +3,7 @@ import io
 import system
 import ./options { BadOption, Options, ReportOptions }
 import ./plot
-import ./recording { Recording }
+import ./recording { Recording, record }
 import ./report { Report }
 import ./summary
 
@@ -36,13 +36,13 @@ fn main() -> u8 {
     return write_report(report.judge(setup, given), command.out?.path())
   }
 
-  run = recording.record(setup, max_columns)
-  picture = plot.svg(run)
+  recording = record(setup, max_columns)
+  picture = plot.svg(recording)
   io.save_or_print(command.out?.path(), add => add(picture)) catch e {
     return io.report(1, "torture: {e}")
   }
 
-  print_summary(run)
+  print_summary(recording)
   0
 }
 
@@ -72,24 +72,27 @@ fn write_report(judged: Report, out: Path?) -> u8 {
 
   // Rule 9: the picture is drawn from the very setup that gave the worst seed its figures.
   claim before plot.svg(drawn) {
-    identical(drawn.setup, judged.runs[judged.worst_seed - judged.setup.disturbance.seed].setup)
+    identical(
+      drawn.setup,
+      judged.measurements[judged.worst_seed - judged.setup.disturbance.seed].setup,
+    )
   }
 
   var exit_code: u8 = if judged.passes() { 0 } else { 3 }
   io.write_stdout(summary.verdict(judged)) catch e { exit_code = io.report(1, "torture: {e}") }
 
-  run = recording.record(judged.setup.with_seed(judged.worst_seed), max_columns)
+  recording = record(judged.setup.with_seed(judged.worst_seed), max_columns)
   if out is some(path) {
-    picture = plot.svg(run)
+    picture = plot.svg(recording)
     io.save_or_print(path, add => add(picture)) catch e { exit_code = io.report(1, "torture: {e}") }
   }
 
-  print_summary(run)
+  print_summary(recording)
   exit_code
 }
 
-fn print_summary(run: Recording) {
-  io.print_error((summary.settings(run.setup) + summary.findings(run)).join("\n"))
+fn print_summary(recording: Recording) {
+  io.print_error((summary.settings(recording.setup) + summary.results(recording)).join("\n"))
 }
 
 type Abandoned {}

@@ -11,17 +11,17 @@ pub fn figures_for(setup: Setup, band: Int) -> List<Figures> {
   }
 
   var figures = List<Figures>(), previous = 0
-  for share in shares {
-    figures.push(share_figures(share, previous, band))
-    previous = share[0].target
+  for samples in shares {
+    figures.push(figures_of_share(samples, previous, band))
+    previous = samples[0].target
   }
 
   figures
 }
 
-fn share_figures(share: [Sample], previous: Int, band: Int) -> Figures {
-  target = Int(share[0].target)
-  speeds = share.map(sample => Int(sample.reading.word))
+fn figures_of_share(samples: [Sample], previous: Int, band: Int) -> Figures {
+  target = Int(samples[0].target)
+  speeds = samples.map(sample => Int(sample.reading.word))
   above = max(largest(speeds) - target, 0)
   below = largest(speeds.map(speed => target - speed) + [0])
   overshoot = if max(speeds[0], previous) < target {
@@ -33,7 +33,7 @@ fn share_figures(share: [Sample], previous: Int, band: Int) -> Figures {
   }
 
   distances = speeds.map(speed => (speed - target).abs())
-  last_quarter = distances.last_items((share.size + 3) / 4)
+  last_quarter = distances.last_items((samples.size + 3) / 4)
   settling: Value = match distances.find_last_where(distance => distance > band) {
     none => :measured(0)
     some(_) if largest(last_quarter) > band => :unsettled
@@ -43,8 +43,8 @@ fn share_figures(share: [Sample], previous: Int, band: Int) -> Figures {
   Figures {
     overshoot,
     settling,
-    held_error: largest(distances.last_items((share.size + 1) / 2)),
-    clipped_steps: share.count(sample => sample.reading.is_clipped),
+    held_error: largest(distances.last_items((samples.size + 1) / 2)),
+    clipped_steps: samples.count(sample => sample.reading.is_clipped),
   }
 }
 
@@ -52,42 +52,47 @@ fn largest(values: [Int]) -> Int { values.max() else panic("there's always a val
 
 pub data Verdict { findings: List<Finding>, failed_seeds: Int, worst_seed: u64 }
 
-data Run { seed: u64, targets: List<Figures> }
+data MeasuredSeed { seed: u64, share_figures: List<Figures> }
 
 pub fn verdict_for(setup: Setup, criteria: Criteria) -> Verdict {
-  var runs = List<Run>()
-  for count in 0..criteria.seeds {
+  var seeds = List<MeasuredSeed>()
+  for seed_index in 0..criteria.seeds {
     var alone = copy setup
-    alone.disturbance.seed += u64(count)
-    runs.push(Run { seed: alone.disturbance.seed, targets: figures_for(alone, criteria.band) })
+    alone.disturbance.seed += u64(seed_index)
+    seeds.push(MeasuredSeed {
+      seed: alone.disturbance.seed,
+      share_figures: figures_for(alone, criteria.band),
+    })
   }
 
   var findings = List<Finding>()
-  for target in 0..setup.targets.size {
+  for share in 0..setup.targets.size {
     for figure in [Figure.overshoot, :settling, :held_error, :clipped_steps] {
-      worst = runs.sorted_by(run => (-rank(run.targets[target], figure), run.seed))[0]
-      value = worst.targets[target].value(figure)
-      findings.push(Finding { target, figure, value, seed: worst.seed })
+      worst = seeds.sorted_by(
+        measured => (-rank(measured.share_figures[share], figure), measured.seed)
+      )[0]
+      value = worst.share_figures[share].value(figure)
+      findings.push(Finding { share, figure, value, seed: worst.seed })
     }
   }
 
-  worst_first = runs.sorted_by(
-    run => (
-      -failures(run, criteria),
-      -largest(run.targets.map(figures => Int(figures.held_error))),
-      run.seed,
+  worst_first = seeds.sorted_by(
+    measured => (
+      -failures(measured, criteria),
+      -largest(measured.share_figures.map(figures => Int(figures.held_error))),
+      measured.seed,
     )
   )
-  failed_seeds = runs.count(run => failures(run, criteria) > 0)
+  failed_seeds = seeds.count(measured => failures(measured, criteria) > 0)
   Verdict { findings, failed_seeds, worst_seed: worst_first[0].seed }
 }
 
 // In either direction, over every step of every seed.
 pub fn strongest_load_for(setup: Setup, seeds: Int) -> F64 {
   var strongest = 0.0
-  for count in 0..seeds {
+  for seed_index in 0..seeds {
     var alone = copy setup
-    alone.disturbance.seed += u64(count)
+    alone.disturbance.seed += u64(seed_index)
     for sample in all_samples(alone) { strongest = max(strongest, sample.torques.load.abs()) }
   }
 
@@ -105,8 +110,8 @@ fn rank(figures: Figures, figure: Figure) -> Int {
   }
 }
 
-fn failures(run: Run, criteria: Criteria) -> Int {
-  run.targets.sum(
+fn failures(measured: MeasuredSeed, criteria: Criteria) -> Int {
+  measured.share_figures.sum(
     figures => [
       criteria.max_overshoot is some(most) and figures.overshoot > most,
       figures.settling == :unsettled

@@ -148,8 +148,9 @@ test "a range has the two numbers that were written, or else is refused" (a: i8,
   }
 }
 
-fn criteria_for(run: Str, report: Str) -> Criteria? {
-  cli.parse<ReportOptions>("torture", report.words().list()).criteria(setup_for(run))
+fn criteria_for(setup_options: Str, report_options: Str) -> Criteria? {
+  cli.parse<ReportOptions>("torture", report_options.words().list())
+    .criteria(setup_for(setup_options))
 }
 
 test "each of a report's options reaches its own place, in words of the signal format or steps" {
@@ -161,8 +162,11 @@ test "each of a report's options reaches its own place, in words of the signal f
   ) == Criteria { band: 32, seeds: 7, max_overshoot: 5, max_settling: 160, max_held_error: 8 }
 }
 
-fn report_refusal(run: Str, report: Str) -> Text {
-  _ = criteria_for(run, report) catch BadOption(bad) { return "{bad.name} {bad.problem}" }
+fn report_refusal(setup_options: Str, report_options: Str) -> Text {
+  _ = criteria_for(setup_options, report_options) catch BadOption(bad) {
+    return "{bad.name} {bad.problem}"
+  }
+
   "accepted"
 }
 
@@ -208,8 +212,8 @@ expect cli.parse<ReportOptions>("torture", ["--seeds", each("0", "1000001")]) fa
 expect cli.parse<ReportOptions>("torture", ["--max-settling", each("-1ms", "-PT1S", "1")]) fails _
 
 fn settling_limit(time: Str, rate: Str) -> Size? {
-  run = "--rate {rate} --steps 1000000000000 --slowness 300000000h"
-  criteria_for(run, "--report --band 1 --max-settling {time}")?.max_settling
+  setup_options = "--rate {rate} --steps 1000000000000 --slowness 300000000h"
+  criteria_for(setup_options, "--report --band 1 --max-settling {time}")?.max_settling
 }
 
 test settling_limit {

@@ -22,21 +22,21 @@ table Panel  | title: Str   | height: Int {
   load       | "Load"       | 140
 }
 
-// Each is drawn over those before it in its panel.
-table Signal | panel: Panel | label: Str          | color: Str {
-  speed      | :speed       | "actual"            | "#14509e"
-  target     | :speed       | "target"            | "#111827"
-  command    | :command     | "sent to the motor" | "#1f2937"
-  integrator | :integrator  | "after the step"    | "#0b7a55"
-  load       | :load        | "load torque"       | "#7b3fb0"
-  friction   | :load        | "friction"          | "#b7791f"
+// Each is drawn over those before it in its panel. `class` names its path in the SVG.
+table Signal | panel: Panel | class: Str   | label: Str          | color: Str {
+  speed      | :speed       | "speed"      | "actual"            | "#14509e"
+  target     | :speed       | "target"     | "target"            | "#111827"
+  sent       | :command     | "command"    | "sent to the motor" | "#1f2937"
+  integrator | :integrator  | "integrator" | "after the step"    | "#0b7a55"
+  load       | :load        | "load"       | "load torque"       | "#7b3fb0"
+  friction   | :load        | "friction"   | "friction"          | "#b7791f"
 }
 
 fn Signal.extent(self, column: Column) -> Extent {
   match self {
     :target => column.target
     :speed => column.speed
-    :command => column.command
+    :sent => column.sent
     :integrator => column.integrator
     :load => column.load
     :friction => column.friction
@@ -60,7 +60,7 @@ pub fn svg(recording: Recording) -> Text uses nothing {
     "<text x='{left}' y='{y}' font-size='20' font-weight='bold'>Noisy load torture test</text>\n"
   )
   y += 6
-  add_lines(edit parts, edit y, summary.findings(recording))
+  add_lines(edit parts, edit y, summary.results(recording))
 
   y += heading_height
   parts.push(draw_saturation_strip(recording, top: y))
@@ -117,7 +117,7 @@ fn time_axis(recording: Recording) -> Axis {
 }
 
 // The step that a column begins at, which is also where the one before it ends.
-fn first_step(recording: Recording, column: Int) -> Int {
+fn column_start(recording: Recording, column: Int) -> Int {
   min(column * recording.steps_per_column, recording.setup.steps)
 }
 
@@ -151,7 +151,7 @@ fn draw_panel(recording: Recording, panel: Panel, top: Int) -> Html {
     opacity = if layer == 0 { 1.0 } else { 0.7 }
     legend.push("<tspan dx='16' fill='{signal.color}'>━ {signal.label}</tspan>")
     parts.push("""
-      <path class='{signal.name}' fill='none' stroke='{signal.color}' opacity='{opacity}' stroke-width='1.4' vector-effect='non-scaling-stroke' stroke-linejoin='round' d='{trace(recording, signal, axis)}'/>
+      <path class='{signal.class}' fill='none' stroke='{signal.color}' opacity='{opacity}' stroke-width='1.4' vector-effect='non-scaling-stroke' stroke-linejoin='round' d='{trace(recording, signal, axis)}'/>
 
       """)
   }
@@ -213,7 +213,7 @@ fn trace(recording: Recording, signal: Signal, axis: Axis) -> Text {
     high = pixel(axis.position(extent.high))
     if low == y and high == y { continue }
 
-    path.add("H{step_edge(recording, first_step(recording, index))}")
+    path.add("H{step_edge(recording, column_start(recording, index))}")
     nearer_first = if (low - y).abs() <= (high - y).abs() { [low, high] } else { [high, low] }
     for next in nearer_first {
       if next != y { path.add("V{next}") }
@@ -306,7 +306,10 @@ fn steps_in(recording: Recording, columns: Stretch) -> Stretch {
       == (columns.start <= step / recording.steps_per_column < columns.end)
   }
 
-  Stretch { start: first_step(recording, columns.start), end: first_step(recording, columns.end) }
+  Stretch {
+    start: column_start(recording, columns.start),
+    end: column_start(recording, columns.end),
+  }
 }
 
 fn stretches(flags: [Bool]) -> List<Stretch> {

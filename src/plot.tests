@@ -361,7 +361,7 @@ test "the most extreme motors and loads are drawn inside the page" {
   expect not picture.contains("NaN") and not picture.contains("Infinity")
   height = number(between(picture, " height='", "'"))
   for signal in Signal.all {
-    points = shapes(picture, signal.name)[0]
+    points = shapes(picture, signal.class)[0]
     expect points.all(point => 80.0 <= point.x <= 1080.0 and 0.0 < point.y < height)
   }
 }

@@ -15,7 +15,7 @@ pub fn Extent.joined(self, other: Extent) -> Extent {
 pub data Column {
   target: Extent,
   speed: Extent,
-  command: Extent,  // as the motor got it
+  sent: Extent,  // the command as the motor got it
   integrator: Extent,
   load: Extent,
   friction: Extent,
@@ -35,7 +35,7 @@ fn Column.of(sample: Sample, setup: Setup) -> Column {
   Column {
     target: Extent.at(format.value(sample.target)),
     speed: Extent.at(sample.speed),
-    command: Extent.at(format.value(sample.sent)),
+    sent: Extent.at(format.value(sample.sent)),
     integrator: Extent.at(format.value(sample.integrator)),
     load: Extent.at(sample.torques.load),
     friction: Extent.at(sample.torques.friction),
@@ -48,7 +48,7 @@ fn Column.joined(self, other: Column) -> Column {
   Column {
     target: @target.joined(other.target),
     speed: @speed.joined(other.speed),
-    command: @command.joined(other.command),
+    sent: @sent.joined(other.sent),
     integrator: @integrator.joined(other.integrator),
     load: @load.joined(other.load),
     friction: @friction.joined(other.friction),

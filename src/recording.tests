@@ -12,7 +12,7 @@ fn model_column(samples: [Sample]) -> Column {
   Column {
     target: model_extent(samples.map(sample => F64(sample.target) / F64(one))),
     speed: model_extent(samples.map(sample => sample.speed)),
-    command: model_extent(samples.map(sample => F64(sample.sent) / F64(one))),
+    sent: model_extent(samples.map(sample => F64(sample.sent) / F64(one))),
     integrator: model_extent(samples.map(sample => F64(sample.integrator) / F64(one))),
     load: model_extent(samples.map(sample => sample.torques.load)),
     friction: model_extent(samples.map(sample => sample.torques.friction)),
@@ -55,7 +55,7 @@ test "the columns and the error are in the signal format, and not the gains'" (s
   for step, sample in samples {
     column = recording.columns[step]
     expect column.target == Extent.at(F64(sample.target) / 4.0)
-    expect column.command == Extent.at(F64(sample.sent) / 4.0)
+    expect column.sent == Extent.at(F64(sample.sent) / 4.0)
     expect column.integrator == Extent.at(F64(sample.integrator) / 4.0)
   }
 

@@ -1,7 +1,7 @@
 // Judges a tuning over many seeds, in memory that doesn't grow with their number.
 import ./figures {
-  Figure, Figures, Measurement, Value, error_of, first_step, measure, shares_follow_the_schedule,
-  target_before,
+  Figure, Figures, Measurement, Value, error_of, first_step_of_share, measure,
+  shares_follow_the_schedule, target_before,
 }
 import ./simulation { Setup }
 
@@ -49,76 +49,79 @@ spec fn failures(figures: Figures, criteria: Criteria) -> Int {
     + one_if(figures.clipped_steps > 0)
 }
 
-spec fn failures_in(run: [Figures], criteria: Criteria) -> Int {
-  run.sum(figures => failures(figures, criteria))
+spec fn failures_in(share_figures: [Figures], criteria: Criteria) -> Int {
+  share_figures.sum(figures => failures(figures, criteria))
 }
 
-spec fn largest_held_error(run: [Figures]) -> Int {
-  last = run.last() else return 0
-  max(largest_held_error(run[..run.size - 1]), last.held_error)
+spec fn largest_held_error(share_figures: [Figures]) -> Int {
+  last = share_figures.last() else return 0
+  max(largest_held_error(share_figures[..share_figures.size - 1]), last.held_error)
 }
 
-spec fn did_worse(run: [Figures], other: [Figures], criteria: Criteria) -> Bool {
-  if failures_in(run, criteria) != failures_in(other, criteria) {
-    failures_in(run, criteria) > failures_in(other, criteria)
+spec fn did_worse(share_figures: [Figures], other: [Figures], criteria: Criteria) -> Bool {
+  if failures_in(share_figures, criteria) != failures_in(other, criteria) {
+    failures_in(share_figures, criteria) > failures_in(other, criteria)
   } else {
-    largest_held_error(run) > largest_held_error(other)
+    largest_held_error(share_figures) > largest_held_error(other)
   }
 }
 
 // No run did worse than the one at `worst`, and every earlier one did better.
-spec fn is_worst_run(worst: Int, runs: [Measurement], criteria: Criteria) -> Bool {
-  0 <= worst < runs.size and every at, run in runs {
-    not did_worse(run.targets, runs[worst].targets, criteria)
-      and if at < worst { did_worse(runs[worst].targets, run.targets, criteria) }
+spec fn is_worst_measurement(worst: Int, measurements: [Measurement], criteria: Criteria) -> Bool {
+  0 <= worst < measurements.size and every at, measurement in measurements {
+    not did_worse(measurement.share_figures, measurements[worst].share_figures, criteria)
+      and if at < worst {
+        did_worse(measurements[worst].share_figures, measurement.share_figures, criteria)
+      }
   }
 }
 
-// A figure's worst value over the seeds, and the lowest seed that had it. Targets count from zero.
-pub data Finding { target: Size, figure: Figure, value: Value, seed: u64 }
+// A figure's worst value over the seeds, and the lowest seed that had it. Shares count from zero.
+pub data Finding { share: Size, figure: Figure, value: Value, seed: u64 }
 
 // The finding's seed had its value, no seed had a worse one, and every lower seed had a better one.
-spec fn is_worst_value(finding: Finding, runs: [Measurement], first_seed: u64) -> Bool {
+spec fn is_worst_value(finding: Finding, measurements: [Measurement], first_seed: u64) -> Bool {
   worst = finding.seed - first_seed
-  0 <= worst < runs.size and every at, run in runs {
-    run.targets.get(finding.target) is some(figures)
+  0 <= worst < measurements.size and every at, measurement in measurements {
+    measurement.share_figures.get(finding.share) is some(figures)
       and not figures.value(finding.figure).is_worse_than(finding.value)
       and (if at < worst { finding.value.is_worse_than(figures.value(finding.figure)) })
       and if at == worst { figures.value(finding.figure) == finding.value }
   }
 }
 
-spec fn lists_every_figure(findings: [Finding], targets: Int) -> Bool {
-  findings.size == 4 * targets
-    and every at, finding in findings { finding.target == at / 4 and Int(finding.figure) == at % 4 }
+spec fn lists_every_figure(findings: [Finding], share_count: Int) -> Bool {
+  findings.size == 4 * share_count
+    and every at, finding in findings { finding.share == at / 4 and Int(finding.figure) == at % 4 }
 }
 
 // Rule 9: each seed in turn has the run that it would have alone.
-spec fn are_runs_of(runs: [Measurement], setup: Setup, band: Int) -> Bool {
-  every at, run in runs {
-    seed = run.setup.disturbance.seed
+spec fn are_measurements_of(measurements: [Measurement], setup: Setup, band: Int) -> Bool {
+  every at, measurement in measurements {
+    seed = measurement.setup.disturbance.seed
     seed == setup.disturbance.seed + at
-      and identical(run.setup, setup.with_seed(seed))
-      and run.band == band
+      and identical(measurement.setup, setup.with_seed(seed))
+      and measurement.band == band
   }
 }
 
-spec fn is_strongest_of_runs(strongest: F64, runs: [Measurement]) -> Bool {
+spec fn is_strongest_load_of(strongest: F64, measurements: [Measurement]) -> Bool {
   strongest >= 0.0
-    and (every run in runs { run.strongest_load <= strongest })
-    and (strongest == 0.0 or any run in runs { run.strongest_load == strongest })
+    and (every measurement in measurements { measurement.strongest_load <= strongest })
+    and (strongest == 0.0
+      or any measurement in measurements { measurement.strongest_load == strongest })
 }
 
 // How badly one seed did.
 data Standing { failed_figures: Int, held_error: Int }
 
-fn Standing.of(run: [Figures], criteria: Criteria) -> Standing {
-  claim result.failed_figures == failures_in(run, criteria)
-  claim result.held_error == largest_held_error(run) >= 0
+fn Standing.of(share_figures: [Figures], criteria: Criteria) -> Standing {
+  claim result.failed_figures == failures_in(share_figures, criteria)
+  claim result.held_error == largest_held_error(share_figures) >= 0
   claim result.failed_figures >= 0
 
   var failed_figures = 0, held_error = 0
-  for figures in run {
+  for figures in share_figures {
     failed_figures += Figure.all.count(figure => criteria.rejects(figure, figures.value(figure)))
     held_error = max(held_error, figures.held_error)
   }
@@ -133,23 +136,27 @@ fn Standing.is_worse_than(self, other: Standing) -> Bool {
 pub type Report {
   pub readonly setup: Setup,  // It has the first seed.
   pub readonly criteria: Criteria,
-  pub readonly findings: List<Finding>,  // for each target in turn, and each of its figures
+  pub readonly findings: List<Finding>,  // for each share in turn, and each of its figures
   pub readonly failed_seeds: Size,
   pub readonly worst_seed: u64,
   pub readonly strongest_load: F64,  // in either direction, on any step of any seed
-  pub readonly runs: ProofOnly<List<Measurement>>,
+  pub readonly measurements: ProofOnly<List<Measurement>>,
 }
-  claim @runs.size == @criteria.seeds, are_runs_of(@runs, @setup, @criteria.band)
-  claim @failed_seeds == @runs.count(run => failures_in(run.targets, @criteria) > 0)
-  claim is_worst_run(@worst_seed - @setup.disturbance.seed, @runs, @criteria)
+  claim @measurements.size == @criteria.seeds,
+    are_measurements_of(@measurements, @setup, @criteria.band)
+  claim @failed_seeds
+    == @measurements.count(measurement => failures_in(measurement.share_figures, @criteria) > 0)
+  claim is_worst_measurement(@worst_seed - @setup.disturbance.seed, @measurements, @criteria)
   claim lists_every_figure(@findings, @setup.targets.size)
-  claim every finding in @findings { is_worst_value(finding, @runs, @setup.disturbance.seed) }
-  claim is_strongest_of_runs(@strongest_load, @runs)
+  claim every finding in @findings {
+    is_worst_value(finding, @measurements, @setup.disturbance.seed)
+  }
+  claim is_strongest_load_of(@strongest_load, @measurements)
 
 pub fn Report.passes(self) -> Bool {
   // Rule 8: it passes exactly when no figure fails, on any target of any seed.
-  claim result == every run in @runs {
-    every figures in run.targets { failures(figures, @criteria) == 0 }
+  claim result == every measurement in @measurements {
+    every figures in measurement.share_figures { failures(figures, @criteria) == 0 }
   }
 
   @failed_seeds == 0
@@ -167,38 +174,41 @@ pub fn judge(setup: Setup, criteria: Criteria) -> Report uses nothing {
   var findings = perfect_findings(setup.targets.size, first_seed)
   var worst_seed = first_seed, worst = Standing { failed_figures: 0, held_error: 0 }
   var failed_seeds = 0, strongest_load = 0.0
-  spec var runs: [Measurement] = []
+  spec var measurements: [Measurement] = []
 
-  for count in 0..criteria.seeds {
+  for seed_index in 0..criteria.seeds {
     // Each seed so far has had its own run.
-    invariant runs.size == count, are_runs_of(runs, setup, criteria.band)
+    invariant measurements.size == seed_index,
+      are_measurements_of(measurements, setup, criteria.band)
 
     // A finding may be replaced, but none is added or dropped.
     invariant lists_every_figure(findings, setup.targets.size)
 
-    invariant if count == 0 {
+    invariant if seed_index == 0 {
       worst_seed == first_seed and worst.failed_figures == 0 and worst.held_error == 0
     } else {
-      is_worst_run(worst_seed - first_seed, runs, criteria)
-        and worst.failed_figures == failures_in(runs[worst_seed - first_seed].targets, criteria)
-        and worst.held_error == largest_held_error(runs[worst_seed - first_seed].targets)
+      is_worst_measurement(worst_seed - first_seed, measurements, criteria)
+        and worst.failed_figures
+          == failures_in(measurements[worst_seed - first_seed].share_figures, criteria)
+        and worst.held_error
+          == largest_held_error(measurements[worst_seed - first_seed].share_figures)
     }
 
     invariant every finding in findings {
-      if count == 0 {
+      if seed_index == 0 {
         finding.value == :measured(0) and finding.seed == first_seed
       } else {
-        is_worst_value(finding, runs, first_seed)
+        is_worst_value(finding, measurements, first_seed)
       }
     }
 
-    seed = first_seed + u64(count)
-    run = measure(setup.with_seed(seed), criteria.band)
-    spec runs = runs + [run]
-    keep_worst(edit findings, run.targets, seed)
-    strongest_load = max(strongest_load, run.strongest_load)
+    seed = first_seed + u64(seed_index)
+    measurement = measure(setup.with_seed(seed), criteria.band)
+    spec measurements = measurements + [measurement]
+    keep_worst(edit findings, measurement.share_figures, seed)
+    strongest_load = max(strongest_load, measurement.strongest_load)
 
-    standing = Standing.of(run.targets, criteria)
+    standing = Standing.of(measurement.share_figures, criteria)
     if standing.failed_figures > 0 { failed_seeds += 1 }
     if standing.is_worse_than(worst) {
       worst = standing
@@ -213,28 +223,28 @@ pub fn judge(setup: Setup, criteria: Criteria) -> Report uses nothing {
     failed_seeds,
     worst_seed,
     strongest_load,
-    runs: proof_only(runs),
+    measurements: proof_only(measurements),
   }
 }
 
-fn perfect_findings(targets: Size, seed: u64) -> List<Finding> {
-  claim lists_every_figure(result, targets)
+fn perfect_findings(share_count: Size, seed: u64) -> List<Finding> {
+  claim lists_every_figure(result, share_count)
   claim every finding in result { finding.value == :measured(0) and finding.seed == seed }
 
   var findings = List<Finding>()
-  for target in 0..targets {
+  for share in 0..share_count {
     for figure in Figure.all {
-      findings.push(Finding { target, figure, value: :measured(0), seed })
+      findings.push(Finding { share, figure, value: :measured(0), seed })
     }
   }
 
   findings
 }
 
-fn keep_worst(edit findings: List<Finding>, run: [Figures], seed: u64) {
+fn keep_worst(edit findings: List<Finding>, share_figures: [Figures], seed: u64) {
   claim findings.size == old findings.size
   claim every at, before in old findings {
-    run.get(before.target) is some(figures)
+    share_figures.get(before.share) is some(figures)
       and findings[at]
         == if figures.value(before.figure).is_worse_than(before.value) {
           Finding { ..before, value: figures.value(before.figure), seed }
@@ -244,7 +254,7 @@ fn keep_worst(edit findings: List<Finding>, run: [Figures], seed: u64) {
   }
 
   for edit finding in findings {
-    value = run[finding.target].value(finding.figure)
+    value = share_figures[finding.share].value(finding.figure)
     if value.is_worse_than(finding.value) { finding = Finding { ..finding, value, seed } }
   }
 }

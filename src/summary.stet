@@ -53,7 +53,8 @@ fn limits_text(limits: Limits, format: QFormat) -> Text {
   "{brief(format.value(limits.low))} to {brief(format.value(limits.high))}"
 }
 
-pub fn findings(recording: Recording) -> List<Text> {
+// What came of the run.
+pub fn results(recording: Recording) -> List<Text> {
   setup = recording.setup
   totals = recording.totals
   saturated = totals.saturated_high + totals.saturated_low
@@ -88,7 +89,7 @@ pub fn verdict(report: Report) -> Text {
     if finding.figure == :clipped_steps and finding.value == :measured(0) { continue }
     figure = "{finding.figure.label} {value_text(finding, report.setup)}"
     mark = if report.criteria.rejects(finding.figure, finding.value) { ", FAIL" } else { "" }
-    text.add("Target {finding.target + 1}: {figure}, seed {finding.seed}{mark}\n")
+    text.add("Target {finding.share + 1}: {figure}, seed {finding.seed}{mark}\n")
   }
 
   text.add(load_shortfall(report.strongest_load, report.setup.disturbance.load))
