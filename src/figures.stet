@@ -1,5 +1,7 @@
 // Measures how well one run held each of its targets, in memory that doesn't grow with its length.
-import ./simulation { Sample, Setup, Simulation, is_run_of, is_strongest_load }
+import ./simulation {
+  Sample, Setup, Simulation, first_step_of_share, is_run_of, is_strongest_load, target_before,
+}
 
 // In the order that a report gives them.
 pub table Figure | label: Str {
@@ -117,18 +119,6 @@ spec fn are_figures_of(
     }
 }
 
-pub spec fn first_step_of_share(setup: Setup, share: Int) -> Int {
-  (share * setup.steps).ceil_div(setup.targets.size)
-}
-
-pub spec fn target_before(setup: Setup, share: Int) -> Int { setup.targets.get(share - 1) else 0 }
-
-// A share's steps are just those that the run gives its target to, so every step is in one.
-pub proof fn shares_follow_the_schedule(setup: Setup, share: Int, step: Int) {
-  claim (first_step_of_share(setup, share) <= step < first_step_of_share(setup, share + 1))
-    == ((step * setup.targets.size).floor_div(setup.steps) == share)
-}
-
 pub type Measurement {
   pub readonly setup: Setup,
   pub readonly band: Int,                     // in words
@@ -172,7 +162,7 @@ pub fn measure(setup: Setup, band: Int) -> Measurement uses nothing {
       )
     }
 
-    steps = share_start(setup, share + 1) - share_start(setup, share)
+    steps = setup.share_start(share + 1) - setup.share_start(share)
     previous = if share == 0 { 0 } else { setup.targets[share - 1] }
     share_figures.push(measure_share(edit simulation, steps, previous, band))
   }
@@ -184,13 +174,6 @@ pub fn measure(setup: Setup, band: Int) -> Measurement uses nothing {
     strongest_load: simulation.strongest_load,
     samples: simulation.samples,
   }
-}
-
-// The first step that has this target. One past the last target, it's the end of the run.
-fn share_start(setup: Setup, share: Int) -> Int {
-  claim result == first_step_of_share(setup, share)
-
-  share.mul_div(setup.steps, setup.targets.size, :ceiling) else panic("a share is inside the run")
 }
 
 fn measure_share(edit simulation: Simulation, steps: Size, previous: Int, band: Int) -> Figures {

@@ -1,9 +1,6 @@
 // Judges a tuning over many seeds, in memory that doesn't grow with their number.
-import ./figures {
-  Figure, Figures, Measurement, Value, error_of, first_step_of_share, measure,
-  shares_follow_the_schedule, target_before,
-}
-import ./simulation { Setup }
+import ./figures { Figure, Figures, Measurement, Value, error_of, measure }
+import ./simulation { Setup, first_step_of_share, shares_follow_the_schedule, target_before }
 
 part proofs/report
 

@@ -37,6 +37,34 @@ pub fn Setup.with_seed(self, seed: u64) -> Setup {
   Setup { ..self, disturbance: Disturbance { ..@disturbance, seed } }
 }
 
+// The share that a step is in, which is also its target's position. Both count from zero.
+fn Setup.share_of_step(self, step: Int) -> Int {
+  claim result == (step * @targets.size).floor_div(@steps)
+
+  step.mul_div(@targets.size, @steps, :floor)
+    else panic("a share is less than the number of targets")
+}
+
+// The inverse of `share_of_step`, which gives a share's first step. One past the last share, it's
+// the end of the run.
+pub fn Setup.share_start(self, share: Int) -> Int {
+  claim result == first_step_of_share(self, share)
+
+  share.mul_div(@steps, @targets.size, :ceiling) else panic("a share is inside the run")
+}
+
+pub spec fn first_step_of_share(setup: Setup, share: Int) -> Int {
+  (share * setup.steps).ceil_div(setup.targets.size)
+}
+
+pub spec fn target_before(setup: Setup, share: Int) -> Int { setup.targets.get(share - 1) else 0 }
+
+// The two agree: a share's steps are just those that get its target, so every step is in one.
+pub proof fn shares_follow_the_schedule(setup: Setup, share: Int, step: Int) {
+  claim (first_step_of_share(setup, share) <= step < first_step_of_share(setup, share + 1))
+    == ((step * setup.targets.size).floor_div(setup.steps) == share)
+}
+
 // The speed as the controller sees it. `is_clipped` says that it was outside the signal format.
 pub data Reading { word: Word, is_clipped: Bool }
 
@@ -190,8 +218,7 @@ pub fn Simulation.step(edit self) -> Sample? {
 
   if @steps_done >= @setup.steps { return none }
   format = @setup.signal_format
-  share = Int(@steps_done).mul_div(@setup.targets.size, @setup.steps, :floor)
-  target = @setup.targets[share else panic("a share is less than the number of targets")]
+  target = @setup.targets[@setup.share_of_step(@steps_done)]
 
   speed = @motor.speed
   reading = read_speed(speed, format)
