@@ -42,7 +42,8 @@ pub fn Figures.value(self, figure: Figure) -> Value {
 
 pub spec fn error_of(sample: Sample) -> Int { (sample.reading.word - sample.target).abs() }
 
-// The side of the target that the share's first reading and the previous target are both on, or 0.
+// The side of the target that the share's first reading and the previous target are both on: -1 for
+// below and 1 for above. It's 0 if there's no such side, and then both sides count as overshoot.
 spec fn side_of_approach(first: Sample, previous: Int) -> Int {
   if first.reading.word < first.target and previous < first.target {
     -1
@@ -185,39 +186,83 @@ fn measure_share(edit simulation: Simulation, steps: Size, previous: Int, band: 
   claim simulation.samples.size == start + steps, identical(simulation.samples[..start], earlier)
   claim are_figures_of(result, simulation.samples, start, start + steps, previous, band)
 
-  var approach_side = 0, overshoot = 0, steps_to_settle = 0, held_error = 0, clipped_steps = 0
-  for step in 0..steps {
-    invariant simulation.samples.size == start + step
-    invariant approach_side
-      == if step == 0 { 0 } else { side_of_approach(simulation.samples[start], previous) }
+  first = next_sample(edit simulation)
+  var meter = Meter { steps, band, overshoot_side: overshoot_side(first, previous) }
+  meter.add(0, first)
 
-    invariant overshoot >= 0,
-      is_overshoot(overshoot, simulation.samples, start, start + step, previous)
+  for step in 1..steps {
+    invariant simulation.samples.size == start + step, identical(simulation.samples[start], first)
+    invariant is_overshoot(meter.overshoot, simulation.samples, start, start + step, previous)
 
     // Every step since `steps_to_settle` has been inside the band.
-    invariant settles_after(steps_to_settle, simulation.samples, start, start + step, band)
-    invariant held_error >= 0,
-      is_largest_error(held_error, simulation.samples, start + steps / 2, start + step)
-    invariant clipped_steps
+    invariant settles_after(meter.steps_to_settle, simulation.samples, start, start + step, band)
+    invariant is_largest_error(
+      meter.held_error,
+      simulation.samples,
+      start + steps / 2,
+      start + step,
+    )
+    invariant meter.clipped_steps
       == simulation.samples[start..].count(sample => sample.reading.is_clipped)
 
-    sample = simulation.step() else panic("the shares add up to the run")
-    offset = sample.reading.word - sample.target
-    distance = offset.abs()
-
-    // Unless the first reading and the previous target agree on a side, both count as beyond it.
-    if step == 0 and offset.sign() == (previous - sample.target).sign() {
-      approach_side = offset.sign()
-    }
-
-    if offset.sign() != approach_side { overshoot = max(overshoot, distance) }
-    if distance > band { steps_to_settle = step + 1 }
-    if step >= steps / 2 { held_error = max(held_error, distance) }
-    if sample.reading.is_clipped { clipped_steps += 1 }
+    meter.add(step, next_sample(edit simulation))
   }
 
+  meter.figures()
+}
+
+fn next_sample(edit simulation: Simulation) -> Sample {
+  simulation.step() else panic("the shares add up to the run")
+}
+
+// Where a reading counts as overshoot, relative to its target.
+type OvershootSide = above | below | both
+
+// The side that the speed comes from is left out, but only if the previous target is on it too.
+fn overshoot_side(first: Sample, previous: Int) -> OvershootSide {
+  match ((first.reading.word - first.target).sign(), (previous - first.target).sign()) {
+    (-1, -1) => :above
+    (1, 1) => :below
+    else => :both
+  }
+}
+
+fn OvershootSide.includes(self, offset: Int) -> Bool {
+  match self {
+    :above => offset > 0
+    :below => offset < 0
+    :both => true
+  }
+}
+
+// Gathers one share's figures, a step at a time.
+data Meter {
+  steps: Size,  // in the whole share
+  band: Int,
+  overshoot_side: OvershootSide,
+  overshoot: Size = 0,
+  steps_to_settle: Size = 0,
+  held_error: Size = 0,
+  clipped_steps: Size = 0,
+}
+
+// `step` counts from the start of the share.
+fn Meter.add(edit self, step: Size, sample: Sample) {
+  offset = sample.reading.word - sample.target
+  distance = offset.abs()
+  if @overshoot_side.includes(offset) { @overshoot = max(@overshoot, distance) }
+  if distance > @band { @steps_to_settle = step + 1 }
+  if step >= @steps / 2 { @held_error = max(@held_error, distance) }
+  if sample.reading.is_clipped { @clipped_steps += 1 }
+}
+
+fn Meter.figures(self) -> Figures {
   // A loop that hunts keeps crossing the band, so it isn't enough that the last step is inside.
-  is_settled = steps_to_settle <= steps - Int(steps).ceil_div(4)
-  settling: Value = if is_settled { :measured(steps_to_settle) } else { :unsettled }
-  Figures { overshoot, settling, held_error, clipped_steps }
+  is_settled = @steps_to_settle <= @steps - Int(@steps).ceil_div(4)
+  Figures {
+    overshoot: @overshoot,
+    settling: if is_settled { :measured(@steps_to_settle) } else { :unsettled },
+    held_error: @held_error,
+    clipped_steps: @clipped_steps,
+  }
 }
