@@ -5,6 +5,7 @@ import ./options { BadOption, Options, ReportOptions }
 import ./plot
 import ./recording { Recording, record }
 import ./report { Report }
+import ./report_text
 import ./summary
 
 // That's five to a pixel, so there's detail to zoom in on, and the file stays small.
@@ -79,7 +80,7 @@ fn write_report(judged: Report, out: Path?) -> u8 {
   }
 
   var exit_code: u8 = if judged.passes() { 0 } else { 3 }
-  io.write_stdout(summary.verdict(judged)) catch e { exit_code = io.report(1, "torture: {e}") }
+  io.write_stdout(report_text.render(judged)) catch e { exit_code = io.report(1, "torture: {e}") }
 
   recording = record(judged.setup.with_seed(judged.worst_seed), max_columns)
   if out is some(path) {

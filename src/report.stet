@@ -159,6 +159,13 @@ pub fn Report.passes(self) -> Bool {
   @failed_seeds == 0
 }
 
+// `--load` is only a bound, so a report warns if no step came near it. That never fails a report.
+pub fn Report.fell_short_of_load(self) -> Bool {
+  is_under_three_quarters(@strongest_load, @setup.disturbance.load)
+}
+
+fn is_under_three_quarters(strongest: F64, most: F64) -> Bool { 4.0 * strongest < 3.0 * most }
+
 pub fn judge(setup: Setup, criteria: Criteria) -> Report uses nothing {
   require setup.targets.size <= setup.steps
   require setup.disturbance.seed <= u64.max_value() - u64(criteria.seeds - 1)

@@ -29,6 +29,13 @@ test "with no limits, only never settling and clipping fail" {
   expect criteria.rejects(:settling, :unsettled)
 }
 
+test is_under_three_quarters {
+  0.0, 0.0     => false
+  1.5, 2.0     => false
+  1.49999, 2.0 => true
+  0.0, 5e-324  => true
+}
+
 test "when every seed does the same, the lowest is named, up to the largest seed" {
   first = each(u64(0), u64.max_value() - 2)
   report = judge(calm_setup().with_seed(first), Criteria { band: 100, seeds: 3 })

@@ -1,21 +1,10 @@
-// A run or a report in words: what was asked for, and what came of it.
+// A run in words, for people to read: what was asked for, and what came of it.
 import ./controller { Gain, Limits }
 import ./drive { outer_levels }
+import ./number_text { brief }
 import ./q_format { QFormat }
 import ./recording { Recording }
-import ./report { Finding, Report }
 import ./simulation { Setup }
-
-// Five significant digits, or all of a whole part that has more, up to the size of a word.
-pub fn brief(value: F64) -> Text {
-  if value == 0.0 { return "0" }
-  if 1e4 <= value.abs() < 1e10 { return "{value.round()}" }
-  exponent = (value.abs().log10().floor().to_int() else panic("every signal is finite")) - 4
-
-  // The scaling is in two parts, since one power of ten would overflow for the smallest values.
-  scaled = value * F64.from_decimal(1, -exponent / 2) * F64.from_decimal(1, exponent / 2 - exponent)
-  "{F64.from_decimal(scaled.round().to_int() else panic("it has five digits"), exponent)}"
-}
 
 // The values are the ones that the loop used, after rounding to their formats.
 pub fn settings(setup: Setup) -> List<Text> {
@@ -80,36 +69,4 @@ pub fn results(recording: Recording) -> List<Text> {
 
 pub fn steps_text(steps: Int) -> Text {
   "{steps.with_commas()} {if steps == 1 { "step" } else { "steps" }}"
-}
-
-// A build reads these lines, so their numbers have no commas.
-pub fn verdict(report: Report) -> Text {
-  var text = ""
-  for finding in report.findings {
-    if finding.figure == :clipped_steps and finding.value == :measured(0) { continue }
-    figure = "{finding.figure.label} {value_text(finding, report.setup)}"
-    mark = if report.criteria.rejects(finding.figure, finding.value) { ", FAIL" } else { "" }
-    text.add("Target {finding.share + 1}: {figure}, seed {finding.seed}{mark}\n")
-  }
-
-  text.add(load_shortfall(report.strongest_load, report.setup.disturbance.load))
-
-  outcome = if report.passes() { "PASS" } else { "FAIL" }
-  failed = "{report.failed_seeds} of {report.criteria.seeds} failed"
-  text + "{outcome}: {failed}, worst seed {report.worst_seed}\n"
-}
-
-// A line if the load stayed below three quarters of the most that it could be, or else nothing.
-fn load_shortfall(strongest: F64, most: F64) -> Text {
-  if 4.0 * strongest >= 3.0 * most { return "" }
-  "Load: reached only {brief(strongest)} of {brief(most)}\n"
-}
-
-fn value_text(finding: Finding, setup: Setup) -> Text {
-  :measured(amount) = finding.value else return "never"
-  match finding.figure {
-    :overshoot | :held_error => brief(setup.signal_format.value(amount))
-    :settling => "{brief(F64(amount) / setup.rate)} s"
-    :clipped_steps => "{amount}"
-  }
 }

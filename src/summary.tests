@@ -1,47 +1,5 @@
 import ./controller { Tuning }
-import ./fixtures { FourBitTargets, SpareSteps, all_samples, four_bit_setup }
-import ./model
-import ./report { Criteria, judge }
-
-test brief {
-  0.0           => "0"
-  0.949996948   => "0.95"
-  -0.0599975586 => "-0.059998"
-  9999.96       => "10000"
-  2147483647.0  => "2147483647"
-  1.234567e30   => "1.2346e+30"
-  5e-324        => "5e-324"
-}
-
-test load_shortfall {
-  0.0, 0.0     => ""
-  1.5, 2.0     => ""
-  1.49999, 2.0 => "Load: reached only 1.5 of 2\n"
-  0.0, 5e-324  => "Load: reached only 0 of 5e-324\n"
-}
-
-type FewSeeds = Int where 1 <= it <= 4
-
-test "a report gives its strongest load exactly when that's under three quarters of --load" (
-  seed: u32,
-  targets: FourBitTargets,
-  spare_steps: SpareSteps,
-  seeds: FewSeeds,
-) {
-  (load, shown) = each((0.0, "0"), (4.0, "4"), (1.234567, "1.2346"), (1e12, "1000000000000"))
-  var setup = four_bit_setup(seed, targets, spare_steps)
-  setup.disturbance.load = load
-  strongest = model.strongest_load_for(setup, seeds)
-
-  text = verdict(judge(setup, Criteria { band: 2, seeds }))
-  if strongest < 0.75 * load {
-    lines = text.trim_end().lines()
-    expect lines[lines.size - 2] == "Load: reached only {brief(strongest)} of {shown}"
-    expect text.count("Load") == 1
-  } else {
-    expect not text.contains("Load")
-  }
-}
+import ./fixtures { all_samples, four_bit_setup }
 
 type Spacing = Int where 1 <= it <= 40
 
