@@ -1,7 +1,7 @@
 import cli
 import io
 import system
-import ./options { BadOption, Options, ReportOptions }
+import ./options { BadOption, Options, ReportOptions, check_one_target_list }
 import ./plot
 import ./recording { Recording, record }
 import ./report { Report }
@@ -25,7 +25,7 @@ Command is cli.Cli { out as "-o --out FILE" }
 
 fn main() -> u8 {
   command = cli.read<Command>("torture") catch e { return cli.report(e) }
-  check_one_target_list() catch bad { return refuse(bad) }
+  check_one_target_list(Env.args()) catch bad { return refuse(bad) }
   setup = command.options.setup() catch bad { return refuse(bad) }
   criteria = command.report_options.criteria(setup) catch bad { return refuse(bad) }
 
@@ -45,16 +45,6 @@ fn main() -> u8 {
 
   print_summary(recording)
   0
-}
-
-// cli keeps an option's last value, and if the field were a List, --help would say that it can be
-// repeated. cli has already refused any separate value that looks like an option, so each of these
-// words is the option itself.
-fn check_one_target_list() {
-  if Env.args().count(word => word.cut('=').0 == "--target") > 1 {
-    problem = "can be given only once: targets go in one list with commas, such as 0.5,-0.25"
-    fail BadOption { name: "--target", problem }
-  }
 }
 
 fn refuse(bad: BadOption) -> u8 {

@@ -97,6 +97,20 @@ pub Targets is Shown, FromText {
 
 pub data BadOption { name: Text, problem: Text }
 
+// Refuses a second `--target`, since cli would keep only the last and drop the others' targets.
+//
+// This counts the arguments themselves. A List field would collect them too, but then `--help`
+// would say that the option can be repeated.
+//
+// Call it after cli has accepted them. cli refuses a separate value that looks like an option, so
+// each `--target` that's left is the option itself.
+pub fn check_one_target_list(arguments: [Setting]) uses nothing {
+  if arguments.count(argument => argument.cut('=').0 == "--target") > 1 {
+    problem = "can be given only once: targets go in one list with commas, such as 0.5,-0.25"
+    fail BadOption { name: "--target", problem }
+  }
+}
+
 spec fn is_word_for(word: Int, number: Number, format: QFormat) -> Bool {
   format.encode(number) returns encoded and word == encoded
 }
