@@ -3,6 +3,7 @@
 import markup
 import ./axis { Axis }
 import ./controller { Limits, Saturation }
+import ./marks { marked_steps }
 import ./recording { Column, Extent, Recording }
 import ./summary
 
@@ -116,11 +117,6 @@ fn time_axis(recording: Recording) -> Axis {
   Axis { low: 0.0, high: recording.setup.seconds(), start: F64(left), end: F64(right) }
 }
 
-// The step that a column begins at, which is also where the one before it ends.
-fn column_start(recording: Recording, column: Int) -> Int {
-  min(column * recording.steps_per_column, recording.setup.steps)
-}
-
 fn step_edge(recording: Recording, step: Int) -> F64 {
   pixel(time_axis(recording).position(F64(step) / recording.setup.rate))
 }
@@ -141,7 +137,7 @@ fn draw_panel(recording: Recording, panel: Panel, top: Int) -> Html {
   var parts = grid(time_axis(recording), axis), legend = List<Html>()
   for side in Saturation.all {
     parts.push(
-      "<path fill='{color(side)}' fill-opacity='0.13' d='{marks(recording, side, top, bottom)}'/>\n"
+      "<path fill='{color(side)}' fill-opacity='0.13' d='{mark_path(recording, side, top, bottom)}'/>\n"
     )
   }
 
@@ -213,7 +209,7 @@ fn trace(recording: Recording, signal: Signal, axis: Axis) -> Text {
     high = pixel(axis.position(extent.high))
     if low == y and high == y { continue }
 
-    path.add("H{step_edge(recording, column_start(recording, index))}")
+    path.add("H{step_edge(recording, recording.column_start(index))}")
     nearer_first = if (low - y).abs() <= (high - y).abs() { [low, high] } else { [high, low] }
     for next in nearer_first {
       if next != y { path.add("V{next}") }
@@ -237,7 +233,7 @@ fn draw_saturation_strip(recording: Recording, top: Int) -> Html {
     y = top + row * mark_height
     legend.push("<tspan dx='16' fill='{color(side)}'>■ at the {side.name} limit</tspan>")
     parts.push("""
-      <path class='saturated-{side.name}' fill='{color(side)}' stroke='{color(side)}' stroke-width='0.8' d='{marks(recording, side, y + 1, y + mark_height - 1)}'/>
+      <path class='saturated-{side.name}' fill='{color(side)}' stroke='{color(side)}' stroke-width='0.8' d='{mark_path(recording, side, y + 1, y + mark_height - 1)}'/>
 
       """)
   }
@@ -246,7 +242,7 @@ fn draw_saturation_strip(recording: Recording, top: Int) -> Html {
 }
 
 // A rectangle over each stretch of steps that's marked on this side.
-fn marks(recording: Recording, side: Saturation, top: Int, bottom: Int) -> Text {
+fn mark_path(recording: Recording, side: Saturation, top: Int, bottom: Int) -> Text {
   var path = ""
   for stretch in marked_steps(recording, side) {
     start = step_edge(recording, stretch.start)
@@ -254,83 +250,4 @@ fn marks(recording: Recording, side: Saturation, top: Int, bottom: Int) -> Text 
   }
 
   path
-}
-
-data Stretch { start: Int, end: Int }
-
-fn marked_steps(recording: Recording, side: Saturation) -> List<Stretch> {
-  spec width = recording.steps_per_column
-
-  // Rule 6: every step that saturated on this side is under a mark.
-  claim every step, sample in recording.samples {
-    if sample.saturation == side { result.any(stretch => stretch.start <= step < stretch.end) }
-  }
-
-  // A step is marked only if it saturated on this side, or shares its column with one that did.
-  claim every stretch in result {
-    0 <= stretch.start < stretch.end <= recording.setup.steps
-      and every covered in stretch.start..stretch.end {
-        any step, sample in recording.samples {
-          step / width == covered / width and sample.saturation == side
-        }
-      }
-  }
-
-  flagged = stretches(recording.columns.map(column => column.is_saturated(side)))
-  marked = flagged.map(columns => steps_in(recording, columns))
-
-  prove every step, sample in recording.samples {
-    if sample.saturation == side { marked.any(stretch => stretch.start <= step < stretch.end) }
-  } by {
-    if flagged.find_where(columns => columns.start <= step / width < columns.end) is some(at) {
-      prove marked[at].start <= step < marked[at].end
-    }
-  }
-
-  prove every at, stretch in marked {
-    every step in stretch.start..stretch.end { recording.columns[step / width].is_saturated(side) }
-  } by {
-    prove flagged[at].start <= step / width < flagged[at].end
-  }
-
-  marked
-}
-
-fn steps_in(recording: Recording, columns: Stretch) -> Stretch {
-  claim if 0 <= columns.start < columns.end <= recording.columns.size {
-    0 <= result.start < result.end <= recording.setup.steps
-  }
-
-  claim every step in 0..recording.setup.steps {
-    (result.start <= step < result.end)
-      == (columns.start <= step / recording.steps_per_column < columns.end)
-  }
-
-  Stretch {
-    start: column_start(recording, columns.start),
-    end: column_start(recording, columns.end),
-  }
-}
-
-fn stretches(flags: [Bool]) -> List<Stretch> {
-  // Every flag that's set is covered, and no other is.
-  claim every at in 0..flags.size {
-    if flags[at] { result.any(stretch => stretch.start <= at < stretch.end) }
-  }
-
-  claim every stretch in result {
-    0 <= stretch.start < stretch.end <= flags.size
-      and every at in stretch.start..stretch.end { flags[at] }
-  }
-
-  var found = List<Stretch>(), start = 0
-  for at, is_set in flags {
-    if not is_set {
-      if start < at { found.push(Stretch { start, end: at }) }
-      start = at + 1
-    }
-  }
-
-  if start < flags.size { found.push(Stretch { start, end: flags.size }) }
-  found
 }

@@ -159,6 +159,11 @@ fn add_step(edit columns: List<Column>, at: Int, step: Column) {
   if at == columns.size { columns.push(step) } else { columns[at] = columns[at].joined(step) }
 }
 
+// The step that a column begins at, which is also where the one before it ends.
+pub fn Recording.column_start(self, column: Int) -> Int {
+  min(column * @steps_per_column, @setup.steps)
+}
+
 // The extremes of one signal over the whole run.
 pub fn Recording.extent(self, signal: fn(Column) -> Extent) -> Extent {
   var extent = signal(@columns[0])
