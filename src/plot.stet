@@ -1,7 +1,7 @@
 // Draws a recording as an SVG picture: a strip of saturation marks and four panels, on one time
 // axis.
 import markup
-import ./axis { Axis }
+import ./axis { Axis, Tick }
 import ./controller { Limits, Saturation }
 import ./marks { marked_steps }
 import ./recording { Column, Extent, Recording }
@@ -15,6 +15,8 @@ const usual_font_size = 13
 const line_height = 18
 const heading_height = 34
 const mark_height = 11
+
+const limit_color = "#6b7280"
 
 table Panel  | title: Str   | height: Int {
   speed      | "Speed"      | 220
@@ -74,7 +76,7 @@ pub fn svg(recording: Recording) -> Text uses nothing {
   }
 
   y += line_height
-  for tick in time_axis(recording).ticks(10) {
+  for tick in time_ticks(recording) {
     parts.push(
       "<text x='{pixel(tick.position)}' y='{y}' text-anchor='middle'>{tick.label} s</text>\n"
     )
@@ -117,6 +119,9 @@ fn time_axis(recording: Recording) -> Axis {
   Axis { low: 0.0, high: recording.setup.seconds(), start: F64(left), end: F64(right) }
 }
 
+// Every panel's grid and the labels under the last panel use these, so that they line up.
+fn time_ticks(recording: Recording) -> List<Tick> { time_axis(recording).ticks(10) }
+
 fn step_edge(recording: Recording, step: Int) -> F64 {
   pixel(time_axis(recording).position(F64(step) / recording.setup.rate))
 }
@@ -124,6 +129,23 @@ fn step_edge(recording: Recording, step: Int) -> F64 {
 fn pixel(position: F64) -> F64 { position.round_to(2) }
 
 fn draw_panel(recording: Recording, panel: Panel, top: Int) -> Html {
+  bottom = top + panel.height
+  Scale { axis, limits } = choose_scale(recording, panel, top, bottom)
+
+  // Each of these is drawn over those before it.
+  var parts = List<Html>()
+  add_grid(edit parts, recording, axis)
+  add_shading(edit parts, recording, top, bottom)
+  add_traces(edit parts, recording, panel, axis)
+  add_limits(edit parts, limits, axis)
+
+  frame(panel.title, panel_legend(recording, panel, limits), parts, top, panel.height)
+}
+
+// A panel's vertical axis, and the values of the limits that it has room for.
+data Scale { axis: Axis, limits: List<F64> }
+
+fn choose_scale(recording: Recording, panel: Panel, top: Int, bottom: Int) -> Scale {
   var extent = Extent.at(0.0)
   for signal in panel.signals() {
     extent = extent.joined(recording.extent(column => signal.extent(column)))
@@ -131,49 +153,7 @@ fn draw_panel(recording: Recording, panel: Panel, top: Int) -> Html {
 
   limits = limits_in_view(recording, panel, extent)
   for limit in limits { extent = extent.joined(Extent.at(limit)) }
-  bottom = top + panel.height
-  axis = Axis.covering(extent.low, extent.high, start: F64(bottom), end: F64(top))
-
-  var parts = grid(time_axis(recording), axis), legend = List<Html>()
-  for side in Saturation.all {
-    parts.push(
-      "<path fill='{color(side)}' fill-opacity='0.13' d='{mark_path(recording, side, top, bottom)}'/>\n"
-    )
-  }
-
-  // A fast signal fills a solid band, so each trace lets those under it show through. Its
-  // width doesn't scale, since Chromium builds a line thinner than a pixel up to a solid color.
-  for layer, signal in panel.signals() {
-    opacity = if layer == 0 { 1.0 } else { 0.7 }
-    legend.push("<tspan dx='16' fill='{signal.color}'>━ {signal.label}</tspan>")
-    parts.push("""
-      <path class='{signal.class}' fill='none' stroke='{signal.color}' opacity='{opacity}' stroke-width='1.4' vector-effect='non-scaling-stroke' stroke-linejoin='round' d='{trace(recording, signal, axis)}'/>
-
-      """)
-  }
-
-  for limit in limits {
-    y = pixel(axis.position(limit))
-    parts.push(
-      "<path class='limit' stroke='#6b7280' stroke-dasharray='5 4' d='M{left} {y}H{right}'/>\n"
-    )
-  }
-
-  if not limits.is_empty() and panel.limits(recording) is some((_, name)) {
-    legend.push("<tspan dx='16' fill='#6b7280'>- - {name}</tspan>")
-  }
-
-  frame(panel.title, legend, parts, top, panel.height)
-}
-
-fn frame(title: Str, legend: List<Html>, parts: List<Html>, top: Int, height: Int) -> Html {
-  """
-    <g>
-    <text x='{left}' y='{top - 8}'><tspan font-size='14' font-weight='bold'>{title}</tspan>{legend}</text>
-    <rect x='{left}' y='{top}' width='{right - left}' height='{height}' fill='none' stroke='#b6bdc8'/>
-    {parts}</g>
-
-    """
+  Scale { axis: Axis.covering(extent.low, extent.high, start: F64(bottom), end: F64(top)), limits }
 }
 
 // A limit that the signal stays far from is left out, since showing it would flatten the trace.
@@ -184,9 +164,8 @@ fn limits_in_view(recording: Recording, panel: Panel, extent: Extent) -> List<F6
   [format.value(limits.low), format.value(limits.high)].filter(limit => limit.abs() <= reach)
 }
 
-fn grid(time: Axis, values: Axis) -> List<Html> {
-  var parts = List<Html>()
-  for tick in time.ticks(10) {
+fn add_grid(edit parts: List<Html>, recording: Recording, values: Axis) {
+  for tick in time_ticks(recording) {
     parts.push("<path stroke='#e5e7eb' d='M{pixel(tick.position)} {values.end}V{values.start}'/>\n")
   }
 
@@ -195,12 +174,29 @@ fn grid(time: Axis, values: Axis) -> List<Html> {
     parts.push("<path stroke='#e5e7eb' d='M{left} {y}H{right}'/>\n")
     parts.push("<text x='{left - 8}' y='{y}' dy='4' text-anchor='end'>{tick.label}</text>\n")
   }
+}
 
-  parts
+fn add_shading(edit parts: List<Html>, recording: Recording, top: Int, bottom: Int) {
+  for side in Saturation.all {
+    path = mark_path(recording, side, top, bottom)
+    parts.push("<path fill='{color(side)}' fill-opacity='0.13' d='{path}'/>\n")
+  }
+}
+
+// A fast signal fills a solid band, so each trace lets those under it show through. Its width
+// doesn't scale, since Chromium builds a line thinner than a pixel up to a solid color.
+fn add_traces(edit parts: List<Html>, recording: Recording, panel: Panel, axis: Axis) {
+  for layer, signal in panel.signals() {
+    opacity = if layer == 0 { 1.0 } else { 0.7 }
+    parts.push("""
+      <path class='{signal.class}' fill='none' stroke='{signal.color}' opacity='{opacity}' stroke-width='1.4' vector-effect='non-scaling-stroke' stroke-linejoin='round' d='{trace_path(recording, signal, axis)}'/>
+
+      """)
+  }
 }
 
 // A staircase, since each value holds for a whole step. It visits both extremes of each column.
-fn trace(recording: Recording, signal: Signal, axis: Axis) -> Text {
+fn trace_path(recording: Recording, signal: Signal, axis: Axis) -> Text {
   var y = pixel(axis.position(signal.extent(recording.columns[0]).low))
   var path = "M{left} {y}"
   for index, column in recording.columns {
@@ -220,6 +216,36 @@ fn trace(recording: Recording, signal: Signal, axis: Axis) -> Text {
   path + "H{right}"
 }
 
+fn add_limits(edit parts: List<Html>, limits: [F64], axis: Axis) {
+  for limit in limits {
+    y = pixel(axis.position(limit))
+    parts.push(
+      "<path class='limit' stroke='{limit_color}' stroke-dasharray='5 4' d='M{left} {y}H{right}'/>\n"
+    )
+  }
+}
+
+fn panel_legend(recording: Recording, panel: Panel, drawn_limits: [F64]) -> List<Html> {
+  var legend = panel.signals().map(signal => legend_entry(signal.color, "━ {signal.label}"))
+  if not drawn_limits.is_empty() and panel.limits(recording) is some((_, name)) {
+    legend.push(legend_entry(limit_color, "- - {name}"))
+  }
+
+  legend
+}
+
+fn legend_entry(fill: Str, label: Str) -> Html { "<tspan dx='16' fill='{fill}'>{label}</tspan>" }
+
+fn frame(title: Str, legend: List<Html>, parts: List<Html>, top: Int, height: Int) -> Html {
+  """
+    <g>
+    <text x='{left}' y='{top - 8}'><tspan font-size='14' font-weight='bold'>{title}</tspan>{legend}</text>
+    <rect x='{left}' y='{top}' width='{right - left}' height='{height}' fill='none' stroke='#b6bdc8'/>
+    {parts}</g>
+
+    """
+}
+
 table color(side: Saturation) -> Str {
   :high => "#d92d20"
   :low  => "#0e90d2"
@@ -231,7 +257,7 @@ fn draw_saturation_strip(recording: Recording, top: Int) -> Html {
   var parts = List<Html>(), legend = List<Html>()
   for row, side in Saturation.all {
     y = top + row * mark_height
-    legend.push("<tspan dx='16' fill='{color(side)}'>■ at the {side.name} limit</tspan>")
+    legend.push(legend_entry(color(side), "■ at the {side.name} limit"))
     parts.push("""
       <path class='saturated-{side.name}' fill='{color(side)}' stroke='{color(side)}' stroke-width='0.8' d='{mark_path(recording, side, y + 1, y + mark_height - 1)}'/>
 
