@@ -83,7 +83,8 @@ fn write_report(judged: Report, out: Path?) -> u8 {
 }
 
 fn print_summary(recording: Recording) {
-  io.print_error((summary.settings(recording.setup) + summary.results(recording)).join("\n"))
+  lines = summary.settings(recording.setup).lines() + summary.results(recording)
+  io.print_error(lines.join("\n"))
 }
 
 type Abandoned {}

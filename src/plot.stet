@@ -5,16 +5,21 @@ import ./axis { Axis, Tick }
 import ./controller { Limits, Saturation }
 import ./marks { marked_steps }
 import ./recording { Column, Extent, Recording }
-import ./summary
+import ./summary { Settings }
 
 // The layout, in pixels.
 const page_width = 1120
 const left = 80
 const right = 1080
 const usual_font_size = 13
+const small_font_size = 11
 const line_height = 18
 const heading_height = 34
 const mark_height = 11
+
+// The most characters that the line about the signals can have at the usual size, and still fit in
+// a wide font such as DejaVu Sans. With a drive's levels, it can have 158.
+const max_usual_signals_length = 130
 
 const limit_color = "#6b7280"
 
@@ -83,7 +88,8 @@ pub fn svg(recording: Recording) -> Text uses nothing {
   }
 
   y += line_height
-  add_lines(edit parts, edit y, summary.settings(recording.setup), settings_font_size(recording))
+  settings = summary.settings(recording.setup)
+  add_lines(edit parts, edit y, settings.lines(), settings_font_size(settings))
   if recording.steps_per_column > 1 {
     note = "Drawn {summary.steps_text(recording.steps_per_column)} at a time, "
       + "with their extremes, and marked if any of them saturated"
@@ -102,10 +108,8 @@ pub fn svg(recording: Recording) -> Text uses nothing {
   page.xml()
 }
 
-// With a drive's levels, the line about the signals can have 158 characters. In a wide font, such
-// as DejaVu Sans, that's too many for the usual size.
-fn settings_font_size(recording: Recording) -> Int {
-  if summary.signals(recording.setup).size > 130 { 11 } else { usual_font_size }
+fn settings_font_size(settings: Settings) -> Int {
+  if settings.signals.size > max_usual_signals_length { small_font_size } else { usual_font_size }
 }
 
 fn add_lines(edit parts: List<Html>, edit y: Int, lines: [Text], font_size: Int = usual_font_size) {

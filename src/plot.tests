@@ -395,6 +395,6 @@ test "the line about the signals fits under the panels, however long its numbers
   element = only_element(svg(record(setup, 1)), ">Signals in ")
   line = between(element, "'>", "</text>")
   font_size = number(attribute(element, "font-size"))
-  expect line == summary.settings(setup)[1] and font_size >= 11.0
+  expect line == summary.settings(setup).signals and font_size >= 11.0
   expect number(attribute(element, "x")) + font_size * text_width(line) <= 1080.0
 }

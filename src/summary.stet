@@ -6,8 +6,13 @@ import ./q_format { QFormat }
 import ./recording { Recording }
 import ./simulation { Setup }
 
+// What was asked for, as a line on each subject.
+pub data Settings { gains: Text, signals: Text, motor: Text }
+
+pub fn Settings.lines(self) -> List<Text> { [@gains, @signals, @motor] }
+
 // The values are the ones that the loop used, after rounding to their formats.
-pub fn settings(setup: Setup) -> List<Text> {
+pub fn settings(setup: Setup) -> Settings {
   tuning = setup.tuning
   gains = [
     "kp {gain_text(tuning.proportional, setup.gain_format)}",
@@ -17,15 +22,15 @@ pub fn settings(setup: Setup) -> List<Text> {
 
   disturbance = setup.disturbance
   slowness = brief(disturbance.slowness / setup.rate)
-  [
-    "Gains in {setup.gain_format}: {gains.join(", ")}",
-    signals(setup),
-    "Motor: inertia {setup.inertia}, load up to {disturbance.load}, "
+  Settings {
+    gains: "Gains in {setup.gain_format}: {gains.join(", ")}",
+    signals: signals_line(setup),
+    motor: "Motor: inertia {setup.inertia}, load up to {disturbance.load}, "
       + "friction up to {disturbance.friction}, slowness {slowness} s, seed {disturbance.seed}",
-  ]
+  }
 }
 
-pub fn signals(setup: Setup) -> Text {
+fn signals_line(setup: Setup) -> Text {
   format = setup.signal_format
   output = setup.tuning.output
   line = "Signals in {format}: clamp {limits_text(setup.tuning.clamp, format)}, "

@@ -28,5 +28,5 @@ test "the levels that are shown are what the motor gets at each end of the outpu
 
   (low, high) = (levels[0], levels[levels.size - 1])
   expect all_samples(setup).map(sample => Int(sample.sent)) == [low, high]
-  expect settings(setup)[1].ends_with(", levels {F64(low) / 4.0} to {F64(high) / 4.0}")
+  expect settings(setup).signals.ends_with(", levels {F64(low) / 4.0} to {F64(high) / 4.0}")
 }
