@@ -1,4 +1,4 @@
-const widest = Limits { low: -(1 << 31), high: (1 << 31) - 1 }
+import ./fixtures { widest }
 
 // The gains are 2, 0.25 and 0.5, in four bits of fraction.
 const gentle = Tuning {

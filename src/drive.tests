@@ -1,5 +1,7 @@
+import ./fixtures { widest }
+import ./model
+
 const wide = Limits { low: -1000, high: 1000 }
-const widest = Limits { low: -(1 << 31), high: (1 << 31) - 1 }
 
 test nearest_level {
   24, 10, wide  => 20
@@ -32,11 +34,7 @@ test "every small drive agrees with a search through its levels" {
   for low in -12..=12 {
     for high in low..=12 {
       output = Limits { low, high }
-      var levels = List<Int>()
-      for word in low..=high {
-        if word % resolution == 0 { levels.push(word) }
-      }
-
+      levels = model.levels_in(output, resolution)
       expect has_level(output, resolution) == not levels.is_empty()
       if levels.is_empty() { continue }
       for command in low..=high {

@@ -1,6 +1,6 @@
 import ./controller { Limits, Tuning }
-import ./fixtures { FourBitTargets, SpareSteps, calm_setup, four_bit_setup, lopsided_setup }
 import ./fixed { Word }
+import ./fixtures { FourBitTargets, SpareSteps, calm_setup, four_bit_setup, lopsided_setup }
 import ./model
 import ./q_format { QFormat }
 

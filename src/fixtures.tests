@@ -7,6 +7,11 @@ import ./simulation { Sample, Setup, Simulation }
 
 pub const one = 1 << 16
 
+// Every word of 32 bits.
+pub const widest = Limits { low: -(1 << 31), high: (1 << 31) - 1 }
+
+pub type FewSeeds = Int where 1 <= it <= 12
+
 // A well-tuned loop in Q16.16, with nothing to disturb it.
 pub fn calm_setup() -> Setup {
   Setup {

@@ -1,8 +1,20 @@
-// A report's rules, written slowly and plainly, for tests to compare the program with.
-import ./fixtures { all_samples }
+// The rules of a drive and a report, written slowly and plainly, for tests to compare the program
+// with.
+import ./controller { Limits }
 import ./figures { Figure, Figures, Value }
+import ./fixtures { all_samples }
 import ./report { Criteria, Finding }
 import ./simulation { Sample, Setup }
+
+// From the lowest to the highest.
+pub fn levels_in(output: Limits, resolution: Int) -> List<Int> {
+  var levels = List<Int>()
+  for word in output.low..=output.high {
+    if word % resolution == 0 { levels.push(word) }
+  }
+
+  levels
+}
 
 pub fn figures_for(setup: Setup, band: Int) -> List<Figures> {
   var shares = List.filled(setup.targets.size, List<Sample>())

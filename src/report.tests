@@ -1,4 +1,6 @@
-import ./fixtures { FourBitTargets, SpareSteps, calm_setup, four_bit_setup, lopsided_setup }
+import ./fixtures {
+  FewSeeds, FourBitTargets, SpareSteps, calm_setup, four_bit_setup, lopsided_setup,
+}
 import ./model { Verdict }
 
 fn verdict_of(report: Report) -> Verdict {
@@ -58,7 +60,6 @@ fn words(value: Value) -> Int {
   if value is :measured(amount) { amount } else { panic("unsettled") }
 }
 
-type FewSeeds = Int where 1 <= it <= 12
 type Small = Int where 0 <= it <= 9
 
 test "a report agrees with a plain model" (

@@ -1,4 +1,4 @@
-import ./fixtures { FourBitTargets, SpareSteps, four_bit_setup }
+import ./fixtures { FewSeeds, FourBitTargets, SpareSteps, four_bit_setup }
 import ./model
 import ./report { Criteria, judge }
 
@@ -6,8 +6,6 @@ test load_line {
   1.49999, 2.0 => "Load: reached only 1.5 of 2\n"
   0.0, 5e-324  => "Load: reached only 0 of 5e-324\n"
 }
-
-type FewSeeds = Int where 1 <= it <= 4
 
 test "a report gives its strongest load exactly when that's under three quarters of --load" (
   seed: u32,

@@ -1,5 +1,5 @@
 import ./controller { Limits }
-import ./fixtures { all_samples, calm_setup, lopsided_setup, one, stormy_setup }
+import ./fixtures { all_samples, calm_setup, lopsided_setup, one, stormy_setup, widest }
 
 test "a calm loop starts at full torque, and settles on its target" {
   samples = all_samples(calm_setup())
@@ -56,7 +56,6 @@ test "a runaway speed reads as full scale, so the loop still pushes against it" 
 }
 
 test "even the harshest and longest run stays within what the proof about friction assumes" {
-  widest = Limits { low: -(1 << 31), high: (1 << 31) - 1 }
   samples = all_samples(Setup {
     ..calm_setup(),
     tuning: Tuning { ..calm_setup().tuning, proportional: widest.high, output: widest },

@@ -1,5 +1,6 @@
 import ./controller { Tuning }
 import ./fixtures { all_samples, four_bit_setup }
+import ./model
 
 type Spacing = Int where 1 <= it <= 40
 
@@ -10,11 +11,7 @@ test "the levels that are shown are what the motor gets at each end of the outpu
   resolution: Spacing,
 ) {
   output = Limits { low: min(a, b), high: max(a, b) }
-  var levels = List<Int>()
-  for word in output.low..=output.high {
-    if word % resolution == 0 { levels.push(word) }
-  }
-
+  levels = model.levels_in(output, resolution)
   if levels.is_empty() { return }  // The options refuse such a drive.
   four_bit = four_bit_setup(1, [0], 0)
   setup = Setup {
