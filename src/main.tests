@@ -4,6 +4,19 @@ import ./fixtures { FourBitTargets }
 
 fn with_tool(scene: fn()) { scenarios.run(main, autostart: false, scene) }
 
+// With this motor, each step adds what was sent to the speed, so a run can be worked by hand.
+const unloaded_motor = "--signal-format Q16.0 --load 0 --friction 0 --inertia 0.1 --rate 10"
+const proportional_only = "{unloaded_motor} --ki 0 --kb 0 --clamp 0"
+
+// The loop that README.md judges, and the limits that it holds it to.
+const readme_loop = "--target 0.8,0.3 --steps 2000 --load 0.6"
+const readme_limits = "--seeds 20 --band 0.1 --max-overshoot 0.09 --max-settling 300ms"
+
+// README.md's drive that only pushes.
+const pushing_drive = "--gain-format Q4.12 --kp 2.5 --ki raw:164 --kb 0.02 --signal-format Q16.0 "
+  + "--clamp 0..800 --output-range 0..1000 --target 3000,1200,2400 --inertia 0.08 "
+  + "--load 300 --friction 600 --slowness 1.5s --seed 3 --rate 10000 --steps 60000"
+
 // Worked by hand. The speed is 0, 1, 2, 3 and 4, so the errors are 4, 3, 2, 1 and 0. The loop wants
 // 6, 3, 2, 1 and 0, and the integrator ends each step at -3, -2, -1, 0 and 0.
 const by_hand = "--gain-format Q8.8 --kp 1 --ki 1 --kb 1 --signal-format Q8.0 --clamp -3..2 "
@@ -132,22 +145,21 @@ test "whatever keeps the picture from being saved, no time is spent on the run" 
 }
 
 // Also checks that the summary and the picture are those of a plain run of the worst seed.
-fn expect_report(run: Str, judging: Str, exit_code: u8, lines: Str, summary_has: Str = "") {
+fn expect_report(setup: Str, judging: Str, exit_code: u8, lines: Str, summary_has: Str = "") {
   with_tool(() => {
     worst_seed = lines.trim_end().cut_last(' ').1 else panic("a report ends with its worst seed")
-    plain = run_command("{run} --seed {worst_seed}")
+    plain = run_command("{setup} --seed {worst_seed}")
     expect plain.stderr.contains(summary_has)
     expected = CommandResult { exit_code, stdout: lines, stderr: plain.stderr }
-    expect run_command("{run} --report {judging}") == expected
-    expect run_command("{run} --report {judging} -o worst.svg") == expected
+    expect run_command("{setup} --report {judging}") == expected
+    expect run_command("{setup} --report {judging} -o worst.svg") == expected
     expect read_file("worst.svg") == plain.stdout
   })
 }
 
 test "a figure that equals its limit passes" with scenarios {
   expect_report(
-    "--signal-format Q16.0 --kp 1.5 --ki 0 --kb 0 --clamp 0 --output-range 1000 --load 0 "
-      + "--friction 0 --inertia 0.1 --rate 10 --target 100,20 --steps 13",
+    "{proportional_only} --kp 1.5 --output-range 1000 --target 100,20 --steps 13",
     "--band 7 --max-overshoot 50 --max-settling 400ms --max-held-error 13",
     exit_code: 0,
     lines: """
@@ -165,8 +177,7 @@ test "a figure that equals its limit passes" with scenarios {
 
 test "seeds that tie are reported by the lowest" with scenarios {
   expect_report(
-    "--signal-format Q16.0 --kp 1.5 --ki 0 --kb 0 --clamp 0 --output-range 1000 --load 0 "
-      + "--friction 0 --inertia 0.1 --rate 10 --target 100,20 --steps 13 --seed 5",
+    "{proportional_only} --kp 1.5 --output-range 1000 --target 100,20 --steps 13 --seed 5",
     "--band 3 --max-overshoot 49 --seeds 3",
     exit_code: 3,
     lines: """
@@ -183,46 +194,34 @@ test "seeds that tie are reported by the lowest" with scenarios {
 }
 
 test "a tuning with weak anti-windup fails on two seeds of twenty" with scenarios {
-  expect_report(
-    "--target 0.8,0.3 --steps 2000 --load 0.6 --kb 0.02",
-    "--seeds 20 --band 0.1 --max-overshoot 0.09 --max-settling 300ms",
-    exit_code: 3,
-    lines: """
-      Target 1: overshoot 0.10435, seed 18, FAIL
-      Target 1: settling 0.275 s, seed 9
-      Target 1: held error 0.045929, seed 5
-      Target 2: overshoot 0.095596, seed 2, FAIL
-      Target 2: settling 0.106 s, seed 17
-      Target 2: held error 0.046371, seed 17
-      FAIL: 2 of 20 failed, worst seed 18
+  expect_report("{readme_loop} --kb 0.02", readme_limits, exit_code: 3, lines: """
+    Target 1: overshoot 0.10435, seed 18, FAIL
+    Target 1: settling 0.275 s, seed 9
+    Target 1: held error 0.045929, seed 5
+    Target 2: overshoot 0.095596, seed 2, FAIL
+    Target 2: settling 0.106 s, seed 17
+    Target 2: held error 0.046371, seed 17
+    FAIL: 2 of 20 failed, worst seed 18
 
-      """,
-  )
+    """)
 }
 
 test "the same tuning passes with stronger anti-windup" with scenarios {
-  expect_report(
-    "--target 0.8,0.3 --steps 2000 --load 0.6 --kb 0.1",
-    "--seeds 20 --band 0.1 --max-overshoot 0.09 --max-settling 300ms",
-    exit_code: 0,
-    lines: """
-      Target 1: overshoot 0.045929, seed 5
-      Target 1: settling 0.276 s, seed 9
-      Target 1: held error 0.045929, seed 5
-      Target 2: overshoot 0.046066, seed 9
-      Target 2: settling 0.109 s, seed 17
-      Target 2: held error 0.046371, seed 17
-      PASS: 0 of 20 failed, worst seed 17
+  expect_report("{readme_loop} --kb 0.1", readme_limits, exit_code: 0, lines: """
+    Target 1: overshoot 0.045929, seed 5
+    Target 1: settling 0.276 s, seed 9
+    Target 1: held error 0.045929, seed 5
+    Target 2: overshoot 0.046066, seed 9
+    Target 2: settling 0.109 s, seed 17
+    Target 2: held error 0.046371, seed 17
+    PASS: 0 of 20 failed, worst seed 17
 
-      """,
-  )
+    """)
 }
 
 test "a target that never settles fails" with scenarios {
   expect_report(
-    "--gain-format Q4.12 --kp 2.5 --ki raw:164 --kb 0.02 --signal-format Q16.0 "
-      + "--clamp 0..800 --output-range 0..1000 --target 3000,1200,2400 --inertia 0.08 "
-      + "--load 300 --friction 600 --slowness 1.5s --seed 3 --rate 10000 --steps 60000",
+    pushing_drive,
     "--seeds 5 --band 30 --max-held-error 40 --max-settling 450ms",
     exit_code: 3,
     lines: """
@@ -364,8 +363,7 @@ test "a resolution that no drive could have is refused" with scenarios {
 
 test "a coarse drive stops short of its target, from either side" with scenarios {
   expect_report(
-    "--signal-format Q16.0 --load 0 --friction 0 --inertia 0.1 --rate 10 --kp 0.5 --ki 0 "
-      + "--kb 0 --clamp 0 --output-range 1000 --target 100,0 --steps 12 --resolution 10",
+    "{proportional_only} --kp 0.5 --output-range 1000 --resolution 10 --target 100,0 --steps 12",
     "--band 0",
     exit_code: 0,
     lines: """
@@ -384,8 +382,7 @@ test "a coarse drive stops short of its target, from either side" with scenarios
 
 test "a coarse drive that stops outside the band never settles" with scenarios {
   expect_report(
-    "--signal-format Q16.0 --load 0 --friction 0 --inertia 0.1 --rate 10 --kp 0.5 --ki 0 "
-      + "--kb 0 --clamp 0 --output-range 1000 --target 95 --steps 8 --resolution raw:20",
+    "{proportional_only} --kp 0.5 --output-range 1000 --resolution raw:20 --target 95 --steps 8",
     "--band 10",
     exit_code: 3,
     lines: """
@@ -401,8 +398,8 @@ test "a coarse drive that stops outside the band never settles" with scenarios {
 
 test "saturation and the integrator follow the command before it's rounded" with scenarios {
   expect_report(
-    "--signal-format Q16.0 --load 0 --friction 0 --inertia 0.1 --rate 10 --kp 0.5 --ki 0.25 "
-      + "--kb 1 --clamp 100 --output-range 75 --target 104 --steps 16 --resolution 25",
+    "{unloaded_motor} --kp 0.5 --ki 0.25 --kb 1 --clamp 100 --output-range 75 --resolution 25 "
+      + "--target 104 --steps 16",
     "--band 10",
     exit_code: 0,
     lines: """
@@ -418,7 +415,7 @@ test "saturation and the integrator follow the command before it's rounded" with
 
 test "a tuning that passes on a fine drive can fail on a coarse one" with scenarios {
   expect_report(
-    "--target 0.8,0.3 --steps 2000 --load 0.6 --kb 0.1 --output-range 1 --resolution 0.25",
+    "{readme_loop} --kb 0.1 --output-range 1 --resolution 0.25",
     "--seeds 20 --band 0.1 --max-overshoot 0.09 --max-held-error 0.05",
     exit_code: 3,
     lines: """
@@ -437,8 +434,8 @@ test "a tuning that passes on a fine drive can fail on a coarse one" with scenar
 
 test "a resolution of raw:1 gives the report that no resolution does" with scenarios {
   expect_report(
-    "--target 0.8,0.3 --steps 2000 --load 0.6 --kb 0.1 --resolution raw:1",
-    "--seeds 20 --band 0.1 --max-overshoot 0.09 --max-settling 300ms",
+    "{readme_loop} --kb 0.1 --resolution raw:1",
+    readme_limits,
     exit_code: 0,
     lines: """
       Target 1: overshoot 0.045929, seed 5
@@ -456,10 +453,7 @@ test "a resolution of raw:1 gives the report that no resolution does" with scena
 
 test "a drive that only pushes, with nine levels" with scenarios {
   expect_report(
-    "--gain-format Q4.12 --kp 2.5 --ki raw:164 --kb 0.02 --signal-format Q16.0 "
-      + "--clamp 0..800 --output-range 0..1000 --target 3000,1200,2400 --inertia 0.08 "
-      + "--load 300 --friction 600 --slowness 1.5s --seed 3 --rate 10000 --steps 60000 "
-      + "--resolution 125",
+    "{pushing_drive} --resolution 125",
     "--band 30",
     exit_code: 0,
     lines: """
@@ -482,8 +476,8 @@ test "a drive that only pushes, with nine levels" with scenarios {
 // Worked by hand. The command is always at its limit of 95, and the motor gets 90 and not 100.
 test "a saturated command isn't rounded out of the output range" with scenarios {
   expect_report(
-    "--signal-format Q16.0 --load 0 --friction 0 --inertia 0.1 --rate 10 --kp 1 --ki 0 --kb 0 "
-      + "--clamp 0 --output-range 95 --target {each(1000, -1000)} --steps 2 --resolution 10",
+    "{proportional_only} --kp 1 --output-range 95 --resolution 10 --target {each(1000, -1000)} "
+      + "--steps 2",
     "--band 1000",
     exit_code: 0,
     lines: """
@@ -518,8 +512,7 @@ test "a loop that hunts for ever fails, wherever the run stops" with scenarios {
 // Worked by hand. The speeds are 0, 150, 75, 113 and 93, so only the last is inside the band.
 test "the last quarter of a share of five steps has two" with scenarios {
   expect_report(
-    "--signal-format Q16.0 --load 0 --friction 0 --inertia 0.1 --rate 10 --ki 0 --kb 0 --clamp 0 "
-      + "--output-range 1000 --kp 1.5 --target 100 --steps 5",
+    "{proportional_only} --kp 1.5 --output-range 1000 --target 100 --steps 5",
     "--band 7",
     exit_code: 3,
     lines: """
@@ -553,8 +546,7 @@ test "overshoot counts after a small step up, though the speed was already past 
 
 test "both sides of a repeated target count as overshoot" with scenarios {
   expect_report(
-    "--signal-format Q16.0 --load 0 --friction 0 --inertia 0.1 --rate 10 --ki 0 --kb 0 --clamp 0 "
-      + "--output-range 1000 --kp 1.5 --target 100,100,95 --steps 15",
+    "{proportional_only} --kp 1.5 --output-range 1000 --target 100,100,95 --steps 15",
     "--band 15",
     exit_code: 0,
     lines: """
@@ -639,7 +631,7 @@ test "a file that's named --target isn't a second one" with scenarios {
 // Three levels are 58,983 words, and the range ends at 58,982.
 test "a drive that has lost its top level shows the levels that are left" with scenarios {
   expect_report(
-    "--target 0.8,0.3 --steps 2000 --load 0.6 --kb 0.1 --resolution 0.3 --output-range 0.9",
+    "{readme_loop} --kb 0.1 --resolution 0.3 --output-range 0.9",
     "--seeds 20 --band 0.1 --max-held-error 0.1",
     exit_code: 3,
     lines: """
