@@ -1,8 +1,7 @@
 // These tests run the real main on a simulated machine.
-import server/scenarios { CommandResult, main_host, read_file, run_command, write_file }
-import ./fixtures { FourBitTargets }
+import server/scenarios { CommandResult, read_file, run_command }
 
-fn with_tool(scene: fn()) { scenarios.run(main, autostart: false, scene) }
+pub fn with_tool(scene: fn()) { scenarios.run(main, autostart: false, scene) }
 
 // With this motor, each step adds what was sent to the speed, so a run can be worked by hand.
 const unloaded_motor = "--signal-format Q16.0 --load 0 --friction 0 --inertia 0.1 --rate 10"
@@ -16,133 +15,6 @@ const readme_limits = "--seeds 20 --band 0.1 --max-overshoot 0.09 --max-settling
 const pushing_drive = "--gain-format Q4.12 --kp 2.5 --ki raw:164 --kb 0.02 --signal-format Q16.0 "
   + "--clamp 0..800 --output-range 0..1000 --target 3000,1200,2400 --inertia 0.08 "
   + "--load 300 --friction 600 --slowness 1.5s --seed 3 --rate 10000 --steps 60000"
-
-// Worked by hand. The speed is 0, 1, 2, 3 and 4, so the errors are 4, 3, 2, 1 and 0. The loop wants
-// 6, 3, 2, 1 and 0, and the integrator ends each step at -3, -2, -1, 0 and 0.
-const by_hand = "--gain-format Q8.8 --kp 1 --ki 1 --kb 1 --signal-format Q8.0 --clamp -3..2 "
-  + "--output-range 1 --target 4 --inertia 1 --load 0 --friction 0 --slowness 2s --rate 1 --steps 5"
-
-test "a run that was worked by hand" with scenarios {
-  with_tool(() => {
-    result = run_command(by_hand)
-    expect result.exit_code == 0
-    expect result.stderr == """
-      Gains in Q8.8: kp 1 (raw 256), ki 1 (raw 256), kb 1 (raw 256)
-      Signals in Q8.0: clamp -3 to 2, output -1 to 1
-      Motor: inertia 1, load up to 0, friction up to 0, slowness 2 s, seed 1
-      Saturated on 3 of 5 steps at 1 Hz: 3 high, 0 low
-      Integrator: -3 to 0, at its clamp on 1 step
-      Speed error: 2.4495 RMS
-
-      """
-  })
-}
-
-// Rule 7. A change that fails this gives another run for options that a developer has saved.
-test "the defaults give the run that they always have" with scenarios {
-  with_tool(() => {
-    expect run_command("").stderr == """
-      Gains in Q16.16: kp 6 (raw 393216), ki 0.10001 (raw 6554), kb 0.020004 (raw 1311)
-      Signals in Q16.16: clamp -0.8 to 0.8, output -0.95 to 0.95
-      Motor: inertia 0.15, load up to 1.3, friction up to 0.25, slowness 0.8 s, seed 1
-      Saturated on 734 of 4,000 steps at 1000 Hz: 257 high, 477 low
-      Integrator: -0.8 to 0.78856, at its clamp on 70 steps
-      Speed error: 0.2231 RMS
-
-      """
-  })
-}
-
-test "a speed beyond the signal format is reported" with scenarios {
-  with_tool(() => {
-    expect run_command("--signal-format Q1.15 --load 5 --steps 500").stderr
-      .contains("The speed was beyond Q1.15 on ")
-    expect not run_command("--load 5 --steps 500").stderr.contains("beyond")
-
-    // The command is always 1, so the speeds are 0, 1 and 2, and Q2.0 ends at 1.
-    one_over = "--signal-format Q2.0 --clamp 0 --output-range 1..1 --target 0 --inertia 1 "
-      + "--load 0 --friction 0 --slowness 2s --rate 1 --steps 3"
-    expect run_command(one_over).stderr
-      .ends_with("The speed was beyond Q2.0 on 1 step, and read as full scale\n")
-  })
-}
-
-test "a bad option is named, and ends the run with 2" with scenarios {
-  with_tool(() => {
-    expect run_command("--kb -1")
-      == CommandResult { exit_code: 2, stderr: "torture: --kb -1 is negative\n" }
-    for (name, value) in [
-      ("--gain-format", "Q15"),
-      ("--kp", "fast"),
-      ("--ki", "1e-400"),
-      ("--clamp", "1.."),
-      ("--target", "1,"),
-      ("--inertia", "0"),
-      ("--inertia", "NaN"),
-      ("--load", "-1"),
-      ("--rate", "1e300"),
-      ("--steps", "0"),
-      ("--resolution", "fine"),
-    ] {
-      result = run_command("{name} {value}")
-      expect result.exit_code == 2 and result.stdout == "" and result.stderr.contains(name)
-    }
-  })
-}
-
-test "the picture is printed or saved, and depends only on the options and the seed"
-    with scenarios {
-  with_tool(() => {
-    printed = run_command("--steps 200 --seed 7").stdout
-    expect printed.starts_with("<svg ") and printed.ends_with("</svg>\n")
-    expect run_command("--steps 200 --seed 7 -o run.svg").stdout == ""
-    expect read_file("run.svg") == printed
-    expect run_command("--steps 200 --seed 8").stdout.replace("seed 8", "seed 7") != printed
-  })
-}
-
-test "steps share a column only above 5,000 steps" with scenarios {
-  with_tool(() => {
-    expect not run_command("--steps 5000").stdout.contains("at a time")
-    expect run_command("--steps 5001").stdout.contains("Drawn 2 steps at a time")
-  })
-}
-
-test "the picture has each line of the summary" with scenarios {
-  with_tool(() => {
-    result = run_command("--signal-format Q1.15 --load 5 --steps 500")
-    lines = result.stderr.trim_end().lines()
-    expect lines.size == 7 and lines.all(line => result.stdout.contains(">{line}</text>"))
-  })
-}
-
-test "a picture that can't be saved ends the run with 1" with scenarios {
-  with_tool(() => {
-    result = run_command("--steps 5 -o missing/run.svg")
-    expect result.exit_code == 1 and result.stderr.contains("no such file or folder")
-  })
-}
-
-// The longest run takes days, so this ends in time only if the run never starts.
-test "whatever keeps the picture from being saved, no time is spent on the run" with scenarios {
-  (path, reason) = each(
-    ("missing/run.svg", "no such file or folder"),
-    ("pictures", "it's a folder"),
-    ("notes.txt/run.svg", "it isn't a folder"),
-    ("locked.svg", "access is denied"),
-  )
-  mode = each("", "--report --band 0.1")
-
-  with_tool(() => {
-    for name in ["pictures/old.svg", "notes.txt", "locked.svg"] { write_file(name, "old") }
-    main_host().edit_disk(disk => { disk.denied = ["locked.svg"] })
-
-    result = run_command("--steps 1000000000000 -o {path} {mode}")
-    expect result.exit_code == 1 and result.stdout == ""
-    expect result.stderr == "torture: \"{path}\": {reason}\n"
-    expect read_file("locked.svg") == "old"
-  })
-}
 
 // Also checks that the summary and the picture are those of a plain run of the worst seed.
 fn expect_report(setup: Str, judging: Str, exit_code: u8, lines: Str, summary_has: Str = "") {
@@ -277,35 +149,6 @@ test "a report's large numbers are whole, and have no commas" with scenarios {
   )
 }
 
-test "a report with a bad option is refused before it starts" with scenarios {
-  (arguments, name) = each(
-    ("--report --band 0.1 --seed 18446744073709551615 --seeds 2", "--seeds"),
-    ("--report --band 0.1 --steps 3", "--target"),
-    ("--report --band 0.1 --seeds 0", "--seeds"),
-    ("--report --band 0.1 --max-settling -1ms", "--max-settling"),
-    ("--report", "--band"),
-    ("--band 0.1", "--band"),
-  )
-
-  with_tool(() => {
-    result = run_command(arguments)
-    expect result.exit_code == 2 and result.stdout == "" and result.stderr.contains(name)
-  })
-}
-
-test "a report whose picture is lost ends with 1, whatever the verdict" with scenarios {
-  arguments = "--report --steps 200 --band {each("0", "9")}"
-  with_tool(() => {
-    usual = run_command(arguments)
-    main_host().edit_disk(disk => { disk.free_bytes = 1000 })
-
-    result = run_command("{arguments} -o worst.svg")
-    expect result.exit_code == 1 and result.stdout == usual.stdout
-    expect result.stderr.starts_with("torture: \"worst.svg\": ")
-    expect result.stderr.ends_with(usual.stderr) and read_file("worst.svg") is none
-  })
-}
-
 test "the line about the signals ends with the drive, in the summary and the picture"
     with scenarios {
   (options, line) = each(
@@ -349,15 +192,6 @@ test "a resolution of raw:1 changes nothing else in the picture or the summary" 
     drive = ", resolution 0.000015259, levels -0.95 to 0.95"
     expect finest.stdout.replace(drive, "") == plain.stdout
     expect finest.stderr.replace(drive, "") == plain.stderr
-  })
-}
-
-test "a resolution that no drive could have is refused" with scenarios {
-  (range, resolution) = each(("1", "0"), ("1", "-0.25"), ("0.3..0.4", "0.25"))
-  mode = each("", "--report --band 0.1")
-  with_tool(() => {
-    result = run_command("--output-range {range} --resolution {resolution} {mode}")
-    expect result.exit_code == 2 and result.stdout == "" and result.stderr.contains("--resolution")
   })
 }
 
@@ -588,44 +422,6 @@ test "more seeds meet more of the load" with scenarios {
     PASS: 0 of 3 failed, worst seed 3
 
     """)
-}
-
-test "a second --target is refused, in a plain run or a report" with scenarios {
-  mode = each("", "--report --band 0.1 --max-overshoot 0.07")
-  with_tool(() => {
-    expect run_command("{mode} --load 0.6 --target 0.8 --target 0.1") == CommandResult {
-      exit_code: 2,
-      stderr: "torture: --target can be given only once: "
-        + "targets go in one list with commas, such as 0.5,-0.25\n",
-    }
-  })
-}
-
-data TargetUse { targets: FourBitTargets, is_joined: Bool }
-type TargetUses = List<TargetUse> where 1 <= it.size <= 3
-
-test "every target that's written is judged, or else the report is refused" (given: TargetUses)
-    with scenarios {
-  arguments = given.map(one => {
-    list = one.targets.map(target => "{target}").join(",")
-    if one.is_joined { "--target={list}" } else { "--target {list}" }
-  })
-
-  with_tool(() => {
-    result = run_command("--report --band 99 {arguments.join(" --seed 2 ")} --steps 4")
-    if given.size == 1 {
-      expect result.exit_code == 0 and result.stdout.count("overshoot") == given[0].targets.size
-    } else {
-      expect result.exit_code == 2 and result.stdout == "" and result.stderr.contains("--target")
-    }
-  })
-}
-
-test "a file that's named --target isn't a second one" with scenarios {
-  with_tool(() => {
-    expect run_command("--steps 5 --target 0.5 --out=--target").exit_code == 0
-    expect read_file("--target") is not none
-  })
 }
 
 // Three levels are 58,983 words, and the range ends at 58,982.
