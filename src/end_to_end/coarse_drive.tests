@@ -75,6 +75,26 @@ test "a saturated command isn't rounded out of the output range" with scenarios 
   )
 }
 
+test "a lopsided range holds each direction to its own last level" with scenarios {
+  expect_report(
+    "{proportional_only} --kp 1 --output-range -95..45 --resolution 10 --target -270,-100 "
+      + "--steps 14",
+    "--band 0",
+    exit_code: 0,
+    lines: """
+      Target 1: overshoot 0, seed 1
+      Target 1: settling 0.3 s, seed 1
+      Target 1: held error 0, seed 1
+      Target 2: overshoot 0, seed 1
+      Target 2: settling 0.5 s, seed 1
+      Target 2: held error 50, seed 1
+      PASS: 0 of 1 failed, worst seed 1
+
+      """,
+    summary_has: "resolution 10, levels -90 to 40",
+  )
+}
+
 test "a tuning that passes on a fine drive can fail on a coarse one" with scenarios {
   expect_report(
     "{readme_loop} --kb 0.1 --output-range 1 --resolution 0.25",

@@ -44,11 +44,15 @@ test "a speed beyond the signal format is reported" with scenarios {
       .contains("The speed was beyond Q1.15 on ")
     expect not run_command("--load 5 --steps 500").stderr.contains("beyond")
 
-    // The command is always 1, so the speeds are 0, 1 and 2, and Q2.0 ends at 1.
-    one_over = "--signal-format Q2.0 --clamp 0 --output-range 1..1 --target 0 --inertia 1 "
-      + "--load 0 --friction 0 --slowness 2s --rate 1 --steps 3"
-    expect run_command(one_over).stderr
+    // The command is always 1, so the speeds are 0, 1, 2 and so on, and Q2.0 ends at 1.
+    ramp = "--signal-format Q2.0 --clamp 0 --output-range 1..1 --target 0 --inertia 1 "
+      + "--load 0 --friction 0 --slowness 2s --rate 1"
+    expect run_command("{ramp} --steps 3").stderr
       .ends_with("The speed was beyond Q2.0 on 1 step, and read as full scale\n")
+
+    saved = run_command("{ramp} --steps 5 -o run.svg")
+    expect saved.exit_code == 0 and saved.stdout == ""
+    expect saved.stderr.contains("The speed was beyond Q2.0 on 3 steps")
   })
 }
 

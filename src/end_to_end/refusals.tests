@@ -42,6 +42,18 @@ test "a report with a bad option is refused before it starts" with scenarios {
   })
 }
 
+test "a refusal gives its reason" with scenarios {
+  (arguments, reason) = each(
+    ("--seeds 20", "needs --report"),
+    ("--output-range 0.3..0.4 --resolution 0.25", "has no multiple"),
+  )
+
+  with_tool(() => {
+    result = run_command(arguments)
+    expect result.exit_code == 2 and result.stdout == "" and result.stderr.contains(reason)
+  })
+}
+
 test "a resolution that no drive could have is refused" with scenarios {
   (range, resolution) = each(("1", "0"), ("1", "-0.25"), ("0.3..0.4", "0.25"))
   mode = each("", "--report --band 0.1")

@@ -48,6 +48,21 @@ test "a figure that equals its limit passes" with scenarios {
   )
 }
 
+test "limits are rounded to words and steps, and the last --band counts" with scenarios {
+  expect_report(
+    "{proportional_only} --kp 1.5 --output-range 1000 --target 100 --steps 8",
+    "--band 1 --band 7 --max-overshoot 49.5 --max-settling 350ms",
+    exit_code: 0,
+    lines: """
+      Target 1: overshoot 50, seed 1
+      Target 1: settling 0.4 s, seed 1
+      Target 1: held error 7, seed 1
+      PASS: 0 of 1 failed, worst seed 1
+
+      """,
+  )
+}
+
 test "seeds that tie are reported by the lowest" with scenarios {
   expect_report(
     "{proportional_only} --kp 1.5 --output-range 1000 --target 100,20 --steps 13 --seed 5",
@@ -227,4 +242,23 @@ test "more seeds meet more of the load" with scenarios {
     PASS: 0 of 3 failed, worst seed 3
 
     """)
+}
+
+test "a report that fails also says that it met little of the load" with scenarios {
+  expect_report(
+    "--target -0.5,0.25 --rate 20000 --steps 8000 --load 2 --slowness 3s --seed 4",
+    "--seeds 3 --band 0.05 --max-overshoot 0.05",
+    exit_code: 3,
+    lines: """
+      Target 1: overshoot 0.071396, seed 6, FAIL
+      Target 1: settling never, seed 5, FAIL
+      Target 1: held error 0.28934, seed 5
+      Target 2: overshoot 0.03627, seed 5
+      Target 2: settling never, seed 4, FAIL
+      Target 2: held error 0.71082, seed 4
+      Load: reached only 1.0248 of 2
+      FAIL: 3 of 3 failed, worst seed 4
+
+      """,
+  )
 }

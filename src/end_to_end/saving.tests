@@ -1,5 +1,5 @@
 // Where the picture goes, and what happens if it can't be saved.
-import server/scenarios { main_host, read_file, run_command, write_file }
+import server/scenarios { CommandResult, main_host, read_file, run_command, write_file }
 import ../main { with_tool }
 
 test "the picture is printed or saved, and depends only on the options and the seed"
@@ -13,10 +13,23 @@ test "the picture is printed or saved, and depends only on the options and the s
   })
 }
 
-test "a picture that can't be saved ends the run with 1" with scenarios {
+test "a saved picture is the one that the same options print, with the same summary"
+    with scenarios {
   with_tool(() => {
-    result = run_command("--steps 5 -o missing/run.svg")
-    expect result.exit_code == 1 and result.stderr.contains("no such file or folder")
+    printed = run_command("--kb 0 --seed 7")
+    expect printed.stderr.contains("Speed error: 0.25357 RMS")
+    expect run_command("--kb 0 --seed 7 -o run.svg")
+      == CommandResult { exit_code: 0, stderr: printed.stderr }
+    expect read_file("run.svg") == printed.stdout
+  })
+}
+
+test "a picture that can't be saved ends the run with 1" with scenarios {
+  arguments = each("--steps 5 -o missing/run.svg", "--report --band 0.1 -o missing/worst.svg")
+  with_tool(() => {
+    result = run_command(arguments)
+    expect result.exit_code == 1 and result.stdout == ""
+    expect result.stderr.contains("no such file or folder")
   })
 }
 
