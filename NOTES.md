@@ -18,11 +18,10 @@ Comments in the code cite these by number.
 These are the ones that neither SPEC.md nor README.md gives.
 
 ### Options
-- The gains have one Q format, and the speeds, the command and the integrator have another. They may be the same.
 - A gain can't be negative, since that would turn the loop or its anti-windup around.
 - A range with three dots in a row is refused, since `0...5` could end at 5 or at 0.5.
 - A value is read as a float before it becomes a word, so digits after about the sixteenth can't break a tie.
-- An option that's given twice takes its last value, except that a second `--target` is refused even if it's the same as the first.
+- An option that's given twice takes its last value. The exception is `--target`, which is refused even if both are the same.
 - Every comma in `--target` starts a new target, so `3,000` is 3 and then 0.
 - The inertia and the rate are from 1e-12 to 1e12, the load and the friction from 0 to 1e12, and a run at most 10^12 steps, which keeps the floating-point motor and the noise finite.
 - Any `--slowness` of a step or more is accepted.
@@ -30,7 +29,6 @@ These are the ones that neither SPEC.md nor README.md gives.
 
 ### A run
 - The motor starts at rest. The integrator starts at zero, or at the nearest edge of a clamp that leaves zero out.
-- The targets are held in turn, each for an equal share of the run.
 - With more targets than steps, a plain run skips some, and a report is refused.
 - A step clamps the integrator twice. Firmware that adds both terms before a single clamp gives other numbers while its integrator is at the clamp.
 - A command that lands exactly on its limit has no excess, so it doesn't count as saturated.
